@@ -1,0 +1,14 @@
+# Notes
+
+## Open questions about the spec
+- **Is an error of exactly one unit "within one unit"?** We take the stricter reading: the error is below one unit, so a true value that's a whole number of units comes out exactly.
+- **What does a width count?** We count the bits after the binary point, for both the input and the output. So a unit is 2^-output_bits, and an output of 1 or more needs one more bit before the point.
+- **How wide may the output be?** The spec limits only the input. We stop at 32 bits, where a cube root's exact test still fits in 128-bit integers.
+- **Two tables, or several?** The title says two, and the text says several. The user sets the most that the controller can afford, and the default is four.
+
+## Rules that must always hold
+1. Every output of a design that I'm given is less than one unit from the true value, on every input.
+2. The printed tables alone give exactly the outputs that were checked.
+3. No design that was tried, and passes, is smaller than the one that I'm given.
+4. The printed sizes are true: each table has that many entries, and each entry fits in its width.
+5. I get a design for every function and pair of widths in range, and an input of over twenty bits is refused.
