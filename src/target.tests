@@ -1,0 +1,39 @@
+fn rounded(
+  function: Function,
+  input_bits: InputBits,
+  output_bits: OutputBits,
+  input: Int,
+) -> (Int, Int) {
+  reference = Target { function, input_bits, output_bits }.reference(input)
+  (reference.floor, reference.ceiling)
+}
+
+test "a value between two outputs allows both" {
+  expect rounded(:recip, 1, 8, 1) == (170, 171)  // 256 / 1.5 = 170.67
+  expect rounded(:sqrt, 1, 8, 1) == (313, 314)   // 313.53
+  expect rounded(:rsqrt, 1, 8, 1) == (209, 210)  // 209.02
+  expect rounded(:cbrt, 1, 8, 1) == (293, 294)   // 293.05
+}
+
+test "a whole value allows only itself" {
+  expect rounded(each(:recip, :sqrt, :rsqrt, :cbrt), 20, 32, 0) == (1 << 32, 1 << 32)
+  expect rounded(:sqrt, 4, 8, 9) == (320, 320)   // sqrt(25/16) = 5/4
+  expect rounded(:cbrt, 6, 8, 61) == (320, 320)  // cbrt(125/64) = 5/4
+}
+
+test "a reference is the rounded value of the floating-point function" (target: Target, bits: u32) {
+  input = Int(bits) % target.input_count()
+  reference = target.reference(input)
+  expect reference.ceiling - reference.floor is 0 | 1
+
+  // An F64 has 20 bits to spare at the widest output.
+  expect F64(reference.floor) - 0.0001 < target.estimate(input) < F64(reference.ceiling) + 0.0001
+}
+
+test "each function only rises or only falls" {
+  target = Target { function: each(Function.all), input_bits: 8, output_bits: 32 }
+  for input in 1..256 {
+    expect (target.reference(input).floor < target.reference(input - 1).floor)
+      == target.function.is_falling
+  }
+}
