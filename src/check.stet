@@ -1,0 +1,24 @@
+// The last word on a design. It shares nothing with the search but the references.
+import ./design { Design }
+import ./target { Target }
+
+// An input whose output is a unit or more from the true value.
+pub data WrongOutput { input: Int, output: Int }
+
+// Tries every input, and returns the outputs. Fails at the first that's wrong.
+pub fn checked_outputs(target: Target, design: Design) -> List<Int> {
+  require design.split.input_bits == target.input_bits
+
+  var outputs = List<Int>()
+  for input in 0..target.input_count() {
+    output = design.output(input)
+    reference = target.reference(input)
+    if output != reference.floor and output != reference.ceiling {
+      fail WrongOutput { input, output }
+    }
+
+    outputs.push(output)
+  }
+
+  outputs
+}

@@ -1,0 +1,77 @@
+// A design is a coarse table and some correction tables, whose entries are added.
+//
+// The input's top bits pick an entry of the coarse table, which stands for one cell of inputs. The
+// bits below are cut into groups, and each group has a table of what it adds to that entry. That
+// depends on the slope, so the table has a row for each value of a few of the top bits.
+//
+//     | coarse bits     | group 1 | group 2 | ignored |
+//     | row bits 1 |
+//     | row bits 2 |
+//
+// A correction is measured from the middle of its group's range, so its two halves mirror each
+// other, and only the upper one is stored.
+import ./target { InputBits, max_input_bits }
+
+// More would cut the error of rounding an entry by less than a 256th of a unit.
+pub const max_guard_bits = 7
+
+// The sum's extra bits of precision, which are dropped from the output.
+pub type GuardBits = Int where 0 <= it <= max_guard_bits
+pub type BitCount = Int where 0 <= it <= max_input_bits
+
+// `bits` bits of the input, which have `shift` bits below them.
+pub data Group { bits: InputBits, shift: BitCount, row_bits: BitCount }
+
+pub data Split {
+  input_bits: InputBits,
+  coarse_bits: BitCount,
+  guard_bits: GuardBits,
+  groups: List<Group>,
+}
+
+// Entries are unsigned, and each takes `width` bits.
+pub data Table { width: Int, entries: List<Int> }
+
+pub data Design {
+  split: Split,
+  offset: Int,      // what all the coarse entries have in common, so that they needn't store it
+  subtracts: Bool,  // whether the corrections are subtracted, as they are for a falling function
+  coarse: Table,
+  corrections: List<Table>,  // one for each group
+} where corrections.size == split.groups.size
+
+pub fn Group.row_length(self) -> Size { 1 << (@bits - 1) }
+
+pub fn Group.entry_count(self) -> Size { @row_length() << @row_bits }
+
+// The number of bits below the coarse ones.
+pub fn Split.cell_bits(self) -> Int { @input_bits - @coarse_bits }
+
+// The table's memory, in bits.
+pub fn Table.size(self) -> Int { @entries.size * @width }
+
+// The memory of all the tables, in bits.
+pub fn Design.size(self) -> Int { @coarse.size() + @corrections.sum(each => each.size()) }
+
+// Does what the controller will do, with only lookups, additions and operations on bits.
+pub fn Design.output(self, input: Int) -> Int {
+  var correction = 0
+  for index, group in @split.groups {
+    entries = @corrections[index].entries
+    half = group.row_length()
+    row = (input >> (@split.input_bits - group.row_bits)) << (group.bits - 1)
+    column = (input >> group.shift) & (2 * half - 1)
+
+    // An entry t stands for t + 1/2, so its mirror image is -t - 1, which is ~t. The coarse entries
+    // make up for the halves.
+    correction += if column >= half {
+      entries[row + column - half]
+    } else {
+      ~entries[row + half - 1 - column]
+    }
+  }
+
+  base = @offset + @coarse.entries[input >> @split.cell_bits()]
+  sum = if @subtracts { base - correction } else { base + correction }
+  sum >> @split.guard_bits
+}
