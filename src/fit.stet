@@ -1,0 +1,123 @@
+// Fills in the tables for one split, or finds that they can't be accurate enough.
+//
+// The corrections come from the function's slope. Once they're fixed, each input allows a range of
+// values for its cell's coarse entry, and the split passes if each cell's ranges overlap. That's
+// exact, so it accepts smaller splits than a bound on the error would.
+import parallel
+import ./design { Design, Group, GuardBits, Split, Table }
+import ./target { Reference, Target }
+
+// The function at every input, worked out once for all the splits.
+pub type Samples { pub readonly target: Target, references: List<Reference>, estimates: List<F64> }
+
+// The values that a coarse entry may have, with both ends included.
+data Range { low: Int, high: Int }
+
+pub fn Samples.new(target: Target) -> Samples {
+  Samples {
+    target,
+    references: parallel.filled_by(target.input_count(), input => target.reference(input)),
+    estimates: parallel.filled_by(target.input_count(), input => target.estimate(input)),
+  }
+}
+
+// Returns none if no coarse table puts every output within one unit.
+pub fn Samples.fit(self, split: Split) -> Design? {
+  var ranges = List<Range>(), scratch = List<Int>()
+  for cell in 0..1 << split.coarse_bits {
+    ranges.push(try @coarse_range(split, cell, edit scratch))
+  }
+
+  // No entry has to be below the lowest upper end, or above the highest lower end.
+  var offset = Int.max_value(), top = Int.min_value()
+  for range in ranges {
+    offset = min(offset, range.high)
+    top = max(top, range.low)
+  }
+
+  width = width_for(max(top - offset, 0))
+
+  // The middle of a range gives the least error, so an entry is as near to it as the width allows.
+  entries =
+    ranges.map(range => (((range.low + range.high) >> 1) - offset).clamp(0, (1 << width) - 1))
+  Design {
+    split,
+    offset,
+    subtracts: @target.function.is_falling,
+    coarse: Table { width, entries },
+    corrections: split.groups.map(group => @correction_table(group, split.guard_bits)),
+  }
+}
+
+fn width_for(largest_entry: Int) -> Int { max(largest_entry.bit_width(), 1) }
+
+fn Samples.correction_table(self, group: Group, guard_bits: GuardBits) -> Table {
+  var entries = List<Int>()
+  for row in 0..1 << group.row_bits {
+    slope = @slope(group, guard_bits, row)
+    for column in 0..group.row_length() { entries.push(correction_entry(slope, column)) }
+  }
+
+  Table { width: width_for(entries.max() else panic("a table has a row")), entries }
+}
+
+// Returns how far the sum should move for each step of the group, ignoring the sign. It's the mean
+// of the slopes at the two ends of the row's inputs, so it's equally wrong at both.
+fn Samples.slope(self, group: Group, guard_bits: GuardBits, row: Int) -> F64 {
+  row_inputs = 1 << (@target.input_bits - group.row_bits)
+  steps = (1 << group.bits) - 1
+  distance = steps << group.shift
+  left = row * row_inputs
+  right = left + row_inputs - (1 << (group.bits + group.shift))
+  rise = (@estimates[left + distance] - @estimates[left])
+    + (@estimates[right + distance] - @estimates[right])
+  rise.abs() * F64(1 << guard_bits) / F64(2 * steps)
+}
+
+// Rounding down gives the nearest entry, since an entry t stands for t + 1/2.
+fn correction_entry(slope: F64, column: Int) -> Int {
+  (slope * (F64(column) + 0.5)).to_int() else panic("a slope is finite")
+}
+
+// Returns the coarse entries that suit every input of the cell, or none if there aren't any.
+fn Samples.coarse_range(self, split: Split, cell: Int, edit scratch: List<Int>) -> Range? {
+  @add_up_corrections(split, cell, edit scratch)
+  ignored_bits = split.groups.last()?.shift else split.cell_bits()
+  var low = Int.min_value(), high = Int.max_value()
+  for index, correction in scratch {
+    // Inputs that differ only in ignored bits share an output. The function is monotonic, so that
+    // output suits them all if it suits the first and the last.
+    start = (cell << split.cell_bits()) + (index << ignored_bits)
+    first = @references[start]
+    last = @references[start + (1 << ignored_bits) - 1]
+    low = max(low, (max(first.floor, last.floor) << split.guard_bits) - correction)
+    high = min(high, ((min(first.ceiling, last.ceiling) + 1) << split.guard_bits) - 1 - correction)
+    if low > high { return none }
+  }
+
+  Range { low, high }
+}
+
+// Sets `sums` to what the corrections add to the coarse entry, for each value of the groups' bits.
+fn Samples.add_up_corrections(self, split: Split, cell: Int, edit sums: List<Int>) {
+  sign = if @target.function.is_falling { -1 } else { 1 }
+  sums.clear()
+  sums.push(0)
+  for group in split.groups {
+    slope = @slope(group, split.guard_bits, cell >> (split.coarse_bits - group.row_bits))
+    half = group.row_length()
+    count = sums.size
+    sums.grow_to(count << group.bits, 0)
+
+    // Going backward, each sum is read before its place is reused.
+    for index in reverse 0..count {
+      sum = sums[index]
+      middle = (index << group.bits) + half
+      for column in 0..half {
+        entry = correction_entry(slope, column)
+        sums[middle + column] = sum + sign * entry
+        sums[middle - 1 - column] = sum + sign * ~entry
+      }
+    }
+  }
+}

@@ -1,0 +1,93 @@
+import ./check
+import ./target { Function }
+
+type Few = Int where 0 <= it <= 7
+data Cut { bits: Few, row_bits: Few }
+
+// Makes a split of eight bits from any numbers, and stops when the bits run out.
+fn split_from(coarse_bits: Few, guard_bits: GuardBits, cuts: [Cut]) -> Split {
+  var groups = List<Group>(), shift = 8 - coarse_bits
+  for cut in cuts {
+    if shift == 0 { break }
+    bits = 1 + cut.bits % shift
+    shift -= bits
+    groups.push(Group { bits, shift, row_bits: coarse_bits - cut.row_bits % (coarse_bits + 1) })
+  }
+
+  Split { input_bits: 8, coarse_bits, guard_bits, groups }
+}
+
+// Looks for each cell's entry by trying, on the finished design, all that suit its first input.
+fn has_coarse_table(samples: Samples, split: Split) -> Bool {
+  target = samples.target
+  var design = Design {
+    split,
+    offset: 0,
+    subtracts: target.function.is_falling,
+    coarse: Table { width: 1, entries: List.filled(1 << split.coarse_bits, 0) },
+    corrections: split.groups.map(group => samples.correction_table(group, split.guard_bits)),
+  }
+
+  size = 1 << split.cell_bits()
+  unit = 1 << split.guard_bits
+  for start in 0..256 by size {
+    design.offset = 0
+    lowest = (target.reference(start).floor - design.output(start) - 1) * unit
+    var is_found = false
+    for offset in lowest..lowest + 4 * unit {
+      design.offset = offset
+      is_found = size.all_below(i => {
+        reference = samples.references[start + i]
+        reference.floor <= design.output(start + i) <= reference.ceiling
+      })
+
+      if is_found { break }
+    }
+
+    if not is_found { return false }
+  }
+
+  true
+}
+
+test "a split fits exactly when some coarse table passes the check" (
+  function: Function,
+  extra_output_bits: Few,
+  coarse_bits: Few,
+  guard_bits: GuardBits,
+  cuts: List<Cut>,
+) {
+  target = Target { function, input_bits: 8, output_bits: 3 + extra_output_bits }
+  samples = Samples(target)
+  split = split_from(coarse_bits, guard_bits, cuts)
+  fitted = samples.fit(split)
+  expect (fitted is not none) == has_coarse_table(samples, split)
+  if fitted is some(design) {
+    _ = check.checked_outputs(target, design)
+    for part in [design.coarse] + design.corrections {
+      expect part.entries.all(entry => 0 <= entry < 1 << part.width)
+    }
+  }
+}
+
+test "a bipartite reciprocal fits, but not with one row of corrections" {
+  target = Target { function: :recip, input_bits: 12, output_bits: 12 }
+  samples = Samples(target)
+  split = Split {
+    input_bits: 12,
+    coarse_bits: 8,
+    guard_bits: 2,
+    groups: [Group { bits: 4, shift: 0, row_bits: 5 }],
+  }
+
+  design = samples.fit(split) else panic("it should fit")
+  _ = check.checked_outputs(target, design)
+  expect design.size() == 256 * 13 + 256 * 5
+  expect samples.fit(Split { ..split, groups: [Group { bits: 4, shift: 0, row_bits: 0 }] }) is none
+}
+
+test "the full table always fits" {
+  target = Target { function: each(Function.all), input_bits: 4, output_bits: each(1, 4, 32) }
+  split = Split { input_bits: 4, coarse_bits: 4, guard_bits: 0, groups: [] }
+  _ = check.checked_outputs(target, Samples(target).fit(split) else panic("it should fit"))
+}
