@@ -1,0 +1,138 @@
+// The printed form of a design. It can be read back, so that what's checked is what's printed.
+import scan { Comments, Scanner }
+import ./design { BitCount, Design, Group, GuardBits, Split, Table }
+import ./target { Function, InputBits, OutputBits, Target }
+
+const entries_per_line = 8
+
+// This has to say what `Design.output` does.
+const recipe = """
+  # To work out y from i, where ~t is -t - 1:
+  #   sum = offset + coarse[i >> (input_bits - index_bits)]
+  #   for each correction table:
+  #     half = 1 << (group_bits - 1)
+  #     row = (i >> (input_bits - row_bits)) << (group_bits - 1)
+  #     column = (i >> shift) & (half + half - 1)
+  #     t = table[row + column - half] if column >= half else ~table[row + half - 1 - column]
+  #     sum = sum + t if corrections are added, or sum - t if they're subtracted
+  #   y = sum >> guard_bits
+  """
+
+pub fn text(target: Target, design: Design) -> Text {
+  function = target.function
+  split = design.split
+  var out = """
+    # y / 2^{target.output_bits} is {function.formula}, where x = {function.start} + i / 2^{target.input_bits}. Sizes are in bits.
+    {recipe}
+
+    function={function.name} input_bits={target.input_bits} output_bits={target.output_bits}
+    guard_bits={split.guard_bits} offset={design.offset} corrections={if design.subtracts { "subtracted" } else { "added" }}
+
+    """
+
+  out.add("\ncoarse index_bits={split.coarse_bits}")
+  add_table(edit out, design.coarse)
+  for index, group in split.groups {
+    out.add("\ncorrection row_bits={group.row_bits} group_bits={group.bits} shift={group.shift}")
+    add_table(edit out, design.corrections[index])
+  }
+
+  out.add("\ntotal size={design.size()}\n")
+  out
+}
+
+// The entries have commas, so that they can be pasted into an array.
+fn add_table(edit out: Text, values: Table) {
+  out.add(" entries={values.entries.size} width={values.width} size={values.size()}\n")
+  digits = "{(1 << values.width) - 1}".size
+  for line in values.entries.chunks(entries_per_line) {
+    out.add(" ")
+    for entry in line { out.add(" {"{entry}".pad_start(digits)},") }
+    out.add("\n")
+  }
+}
+
+// Reads what `text` wrote. It fails if a size is misstated, or an entry doesn't fit its width.
+pub fn read(listing: Str) -> (Target, Design) {
+  var scanner = scan.new(listing, Comments { line: "#" })
+  target = read_target(edit scanner)
+  guard_bits = GuardBits.of(read_field(edit scanner, "guard_bits")) else fail out_of_range(scanner)
+  offset = read_field(edit scanner, "offset")
+  scanner.expect_token("corrections=")
+  subtracts = scanner.eat("subtracted")
+  if not subtracts { scanner.expect_token("added") }
+
+  scanner.expect_token("coarse")
+  coarse_bits = read_bit_count(edit scanner, "index_bits", target.input_bits)
+  coarse = read_table(edit scanner, 1 << coarse_bits)
+  var split = Split { input_bits: target.input_bits, coarse_bits, guard_bits, groups: [] }
+  var corrections = List<Table>()
+  while scanner.eat_token("correction") {
+    group = read_group(edit scanner, split)
+    split.groups.push(group)
+    corrections.push(read_table(edit scanner, group.entry_count()))
+  }
+
+  design = Design { split, offset, subtracts, coarse, corrections }
+  scanner.expect_token("total")
+  expect_field(edit scanner, "size", design.size())
+  scanner.expect_end()
+  (target, design)
+}
+
+fn read_target(edit scanner: Scanner) -> Target {
+  scanner.expect_token("function=")
+  function = Function.from_name(scanner.eat_until(' ')) else fail scanner.error("unknown function")
+  input_bits = InputBits.of(read_field(edit scanner, "input_bits")) else fail out_of_range(scanner)
+  output_bits =
+    OutputBits.of(read_field(edit scanner, "output_bits")) else fail out_of_range(scanner)
+  Target { function, input_bits, output_bits }
+}
+
+fn read_group(edit scanner: Scanner, split: Split) -> Group {
+  row_bits = read_bit_count(edit scanner, "row_bits", split.coarse_bits)
+  bits = read_bit_count(edit scanner, "group_bits", split.cell_bits())
+  if bits == 0 { fail out_of_range(scanner) }
+  Group { bits, shift: read_bit_count(edit scanner, "shift", split.cell_bits() - bits), row_bits }
+}
+
+fn read_table(edit scanner: Scanner, entry_count: Size) -> Table {
+  expect_field(edit scanner, "entries", entry_count)
+  width = read_field(edit scanner, "width")
+  if width is not 1..=64 { fail out_of_range(scanner) }
+  expect_field(edit scanner, "size", entry_count * width)
+  var entries = List<Int>()
+  for _ in 0..entry_count {
+    entry = read_number(edit scanner)
+    if entry < 0 or entry.bit_width() > width { fail out_of_range(scanner) }
+    entries.push(entry)
+    scanner.expect_token(",")
+  }
+
+  Table { width, entries }
+}
+
+fn read_bit_count(edit scanner: Scanner, name: Str, most: Int) -> BitCount {
+  count = read_field(edit scanner, name)
+  if count < 0 or count > most { fail out_of_range(scanner) }
+  count
+}
+
+fn expect_field(edit scanner: Scanner, name: Str, expected: Int) {
+  if read_field(edit scanner, name) != expected {
+    fail scanner.error("{name} should be {expected}")
+  }
+}
+
+fn read_field(edit scanner: Scanner, name: Str) -> Int {
+  scanner.expect_token("{name}=")
+  read_number(edit scanner)
+}
+
+const number_bytes = ascii_set("-0123456789")
+
+fn read_number(edit scanner: Scanner) -> Int {
+  scanner.eat_word(number_bytes).to_int() else fail scanner.error("expected a number")
+}
+
+fn out_of_range(scanner: Scanner) -> scan.ParseError { scanner.error("the number is out of range") }

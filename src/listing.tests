@@ -1,0 +1,72 @@
+import ./search
+
+const recip = Target { function: :recip, input_bits: 4, output_bits: 8 }
+
+fn small_design() -> Design {
+  Design {
+    split: Split {
+      input_bits: 4,
+      coarse_bits: 1,
+      guard_bits: 2,
+      groups: [Group { bits: 2, shift: 1, row_bits: 1 }],
+    },
+    offset: -100,
+    subtracts: true,
+    coarse: Table { width: 5, entries: [0, 30] },
+    corrections: [Table { width: 3, entries: [1, 4, 2, 7] }],
+  }
+}
+
+test "a listing has each table and its size" {
+  expect text(recip, small_design()) == """
+    # y / 2^8 is 1/x, where x = 1 + i / 2^4. Sizes are in bits.
+    {recipe}
+
+    function=recip input_bits=4 output_bits=8
+    guard_bits=2 offset=-100 corrections=subtracted
+
+    coarse index_bits=1 entries=2 width=5 size=10
+       0, 30,
+
+    correction row_bits=1 group_bits=2 shift=1 entries=4 width=3 size=12
+      1, 4, 2, 7,
+
+    total size=22
+
+    """
+
+  expect read(text(recip, small_design())) == (recip, small_design())
+}
+
+test "each finalist reads back as it was" {
+  target = Target {
+    function: each(Function.all),
+    input_bits: each(1, 7),
+    output_bits: each(1, 9, 32),
+  }
+
+  for design in search.finalists(target, 3) {
+    expect read(text(target, design)) == (target, design)
+  }
+}
+
+test "a listing that misstates its memory is refused" {
+  (right, wrong) = each(
+    ("0, 30,", "0, 32,"),
+    ("0, 30,", "-1, 30,"),
+    ("0, 30,", "0,"),
+    ("0, 30,", "0, 30, 1,"),
+    ("entries=4", "entries=3"),
+    ("width=3 size=12", "width=2 size=8"),
+    ("size=12", "size=11"),
+    ("size=22", "size=21"),
+  )
+
+  expect read(text(recip, small_design()).replace(right, wrong)) fails scan.ParseError { .. }
+}
+
+test "a damaged listing is read or refused, with no panic" (position: u16, new_byte: u8) {
+  var bytes = text(recip, small_design()).into_bytes()
+  bytes[bytes.size - 1 - Int(position) % 256] = new_byte % 128
+  _ = read(bytes.utf8() else panic("it's ASCII")) catch _ { return }
+}
