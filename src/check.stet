@@ -1,9 +1,20 @@
 // The last word on a design. It shares nothing with the search but the references.
 import ./design { Design }
+import ./listing
 import ./target { Target }
 
 // An input whose output is a unit or more from the true value.
 pub data WrongOutput { input: Int, output: Int }
+
+// A listing for another function, or for other widths.
+pub data WrongTarget {}
+
+// Checks the design that a listing describes, from its text alone, and returns the outputs.
+pub fn checked_listing(target: Target, text: Str) -> List<Int> {
+  (printed_target, design) = listing.read(text)
+  if printed_target != target { fail WrongTarget {} }
+  checked_outputs(target, design)
+}
 
 // Tries every input, and returns the outputs. Fails at the first that's wrong.
 pub fn checked_outputs(target: Target, design: Design) -> List<Int> {

@@ -41,3 +41,14 @@ test "an output that's exactly a unit away is refused" {
     ..,
   }
 }
+
+test "a listing is judged by what it says" {
+  text = listing.text(recip, full_table([256, 204, 170, 146]))
+  expect checked_listing(recip, text) == [256, 204, 170, 146]
+  expect checked_listing(recip, text.replace("170,", "169,")) fails WrongOutput {
+    input: 2,
+    output: 169,
+  }
+
+  expect checked_listing(recip, text.replace("recip", "sqrt")) fails WrongTarget {}
+}

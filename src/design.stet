@@ -47,6 +47,9 @@ pub fn Group.entry_count(self) -> Size { @row_length() << @row_bits }
 // The number of bits below the coarse ones.
 pub fn Split.cell_bits(self) -> Int { @input_bits - @coarse_bits }
 
+// The number of low bits that no table looks at.
+pub fn Split.ignored_bits(self) -> Int { @groups.last()?.shift else @cell_bits() }
+
 // The table's memory, in bits.
 pub fn Table.size(self) -> Int { @entries.size * @width }
 

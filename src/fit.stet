@@ -82,7 +82,7 @@ fn correction_entry(slope: F64, column: Int) -> Int {
 // Returns the coarse entries that suit every input of the cell, or none if there aren't any.
 fn Samples.coarse_range(self, split: Split, cell: Int, edit scratch: List<Int>) -> Range? {
   @add_up_corrections(split, cell, edit scratch)
-  ignored_bits = split.groups.last()?.shift else split.cell_bits()
+  ignored_bits = split.ignored_bits()
   var low = Int.min_value(), high = Int.max_value()
   for index, correction in scratch {
     // Inputs that differ only in ignored bits share an output. The function is monotonic, so that

@@ -1,15 +1,43 @@
 import cli
+import io
+import ./check
+import ./comparison
+import ./listing
+import ./search { TableCount }
 import ./target { Function, InputBits, OutputBits, Target }
 
-// Prints a function's full table.
+// Replaces a function's table with a few small ones whose entries are added.
 data Options {
-  function: Function,
+  function: Function,       // recip, sqrt, rsqrt or cbrt, for 1 <= x < 2
   input_bits: InputBits,    // the bits after the point in x, up to 20
   output_bits: OutputBits,  // the bits after the point in the result, up to 32
+  tables: TableCount = 4,   // the most tables to use, counting the coarse one
+  outputs: Bool,            // print each input and its checked output, in place of the tables
 }
 
 Options is cli.Cli {
-  function as "FUNCTION", input_bits as "INPUT_BITS", output_bits as "OUTPUT_BITS"
+  function as "FUNCTION",
+  input_bits as "INPUT_BITS",
+  output_bits as "OUTPUT_BITS",
+  tables as "-t --tables N"
+}
+
+fn outputs_text(outputs: [Int]) -> Text {
+  var out = ""
+  for input, output in outputs { out.add("{input} {output}\n") }
+  out
+}
+
+// Returns all that the command prints.
+fn report(target: Target, options: Options) -> Text {
+  finalists = search.finalists(target, options.tables)
+  winner = finalists.last() else panic("a single table always fits")
+  text = "{comparison.text(finalists)}\n{listing.text(target, winner)}"
+  outputs = check.checked_listing(target, text) catch e {
+    panic("the winner failed its check: {e}")
+  }
+
+  if options.outputs { outputs_text(outputs) } else { text }
 }
 
 fn main() -> u8 {
@@ -20,6 +48,9 @@ fn main() -> u8 {
     output_bits: options.output_bits,
   }
 
-  for input in 0..target.input_count() { Console.print("{target.reference(input).floor}") }
+  io.with_stdout(add => add(report(target, options))) catch e {
+    return io.report(1, "smalltables: the output is incomplete: {e}")
+  }
+
   0
 }

@@ -46,7 +46,7 @@ fn every_split(target: Target, group_count: Int) -> List<Split> {
 }
 
 fn with_each_next_group(split: Split) -> List<Split> {
-  free_bits = split.groups.last()?.shift else split.cell_bits()
+  free_bits = split.ignored_bits()
   var splits = List<Split>()
   for bits in 1..=free_bits {
     for row_bits in 0..=split.coarse_bits {
