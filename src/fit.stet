@@ -3,6 +3,7 @@
 // The corrections come from the function's slope. Once they're fixed, each input allows a range of
 // values for its cell's coarse entry, and the split passes if each cell's ranges overlap. That's
 // exact, so it accepts smaller splits than a bound on the error would.
+import arrays
 import parallel
 import ./design { Design, Group, GuardBits, Split, Table }
 import ./target { Reference, Target }
@@ -25,7 +26,7 @@ pub fn Samples.new(target: Target) -> Samples {
 pub fn Samples.fit(self, split: Split) -> Design? {
   var ranges = List<Range>(), scratch = List<Int>()
   for cell in 0..1 << split.coarse_bits {
-    ranges.push(try @coarse_range(split, cell, edit scratch))
+    ranges.push(try @coarse_range(split, cell, 1 << split.ignored_bits(), edit scratch))
   }
 
   // No entry has to be below the lowest upper end, or above the highest lower end.
@@ -48,6 +49,38 @@ pub fn Samples.fit(self, split: Split) -> Design? {
     corrections: split.groups.map(group => @correction_table(group, split.guard_bits)),
   }
 }
+
+// Returns false if neither this split nor any that adds groups to it can fit. It's much quicker
+// than `fit`, as it tries only the two end cells, in one of which the function bends the most.
+pub fn Samples.may_fit(self, split: Split, edit scratch: List<Int>) -> Bool {
+  // Further groups would add the same amount to all the inputs whose ignored bits are zero.
+  end_cells(split).all(cell => @coarse_range(split, cell, 1, edit scratch) is not none)
+}
+
+// Returns a size that the coarse table can't be under, whatever the split's groups are.
+pub fn Samples.least_coarse_size(self, split: Split) -> Int {
+  // A cell's first and last inputs have mirrored corrections, which add up to the same in every
+  // cell. So the outputs at those two bound twice the cell's entry, apart from that constant.
+  [left, right] = arrays.map(end_cells(split), cell => {
+    first = @references[cell << split.cell_bits()]
+    last = @references[((cell + 1) << split.cell_bits()) - 1]
+    Range {
+      low: (first.floor + last.floor) << split.guard_bits,
+      high: ((first.ceiling + last.ceiling + 2) << split.guard_bits) - 2,
+    }
+  })
+
+  span = max(left.low - right.high, right.low - left.high) / 2
+  width_for(max(span, 0)) << split.coarse_bits
+}
+
+// Returns a size that the group's table can't be under, from the last entries of its end rows.
+pub fn Samples.least_correction_size(self, group: Group, guard_bits: GuardBits) -> Int {
+  slope = max(@slope(group, guard_bits, 0), @slope(group, guard_bits, (1 << group.row_bits) - 1))
+  width_for(correction_entry(slope, group.row_length() - 1)) * group.entry_count()
+}
+
+fn end_cells(split: Split) -> [Int; 2] { [0, (1 << split.coarse_bits) - 1] }
 
 fn width_for(largest_entry: Int) -> Int { max(largest_entry.bit_width(), 1) }
 
@@ -79,17 +112,24 @@ fn correction_entry(slope: F64, column: Int) -> Int {
   (slope * (F64(column) + 0.5)).to_int() else panic("a slope is finite")
 }
 
-// Returns the coarse entries that suit every input of the cell, or none if there aren't any.
-fn Samples.coarse_range(self, split: Split, cell: Int, edit scratch: List<Int>) -> Range? {
+// Returns the coarse entries that suit the cell's inputs, or none if there aren't any. Of the
+// inputs that differ only in their ignored bits, it considers the first `run`.
+fn Samples.coarse_range(
+  self,
+  split: Split,
+  cell: Int,
+  run: Int,
+  edit scratch: List<Int>,
+) -> Range? {
   @add_up_corrections(split, cell, edit scratch)
   ignored_bits = split.ignored_bits()
   var low = Int.min_value(), high = Int.max_value()
   for index, correction in scratch {
-    // Inputs that differ only in ignored bits share an output. The function is monotonic, so that
-    // output suits them all if it suits the first and the last.
+    // A run shares one output. The function is monotonic, so that output suits the whole run if it
+    // suits the first input and the last.
     start = (cell << split.cell_bits()) + (index << ignored_bits)
     first = @references[start]
-    last = @references[start + (1 << ignored_bits) - 1]
+    last = @references[start + run - 1]
     low = max(low, (max(first.floor, last.floor) << split.guard_bits) - correction)
     high = min(high, ((min(first.ceiling, last.ceiling) + 1) << split.guard_bits) - 1 - correction)
     if low > high { return none }

@@ -21,39 +21,52 @@ pub fn finalists(target: Target, max_tables: TableCount) -> List<Design> {
   designs
 }
 
-// Returns the smallest design with that many groups, if it takes fewer bits than `budget`.
+// Returns the smallest design with that many groups, if it takes fewer bits than `budget`. Of
+// several with that size, it's the first to be tried.
 fn smallest(samples: Samples, group_count: Int, budget: Int) -> Design? {
-  var best: Design? = none
-  for split in every_split(samples.target, group_count) {
-    design = samples.fit(split) else continue
-    if design.size() < (best?.size() else budget) { best = design }
-  }
-
-  best
-}
-
-fn every_split(target: Target, group_count: Int) -> List<Split> {
-  var splits = List<Split>()
-  for coarse_bits in 0..=target.input_bits {
+  input_bits = samples.target.input_bits
+  var search = Search { samples, group_count, budget }
+  for coarse_bits in 0..=input_bits {
     for guard_bits in 0..=max_guard_bits {
-      splits.push(Split { input_bits: target.input_bits, coarse_bits, guard_bits, groups: [] })
+      var split = Split { input_bits, coarse_bits, guard_bits, groups: [] }
+      search.try_extensions(edit split, samples.least_coarse_size(split))
     }
   }
 
-  for _ in 0..group_count { splits = splits.flat_map(with_each_next_group) }
-
-  splits
+  search.best
 }
 
-fn with_each_next_group(split: Split) -> List<Split> {
+// A branch-and-bound search. It only skips splits that can't pass, or can't be smaller than the
+// best so far, so it finds just what trying them all would.
+type Search {
+  samples: read Samples,
+  group_count: Int,
+  budget: Int,
+  best: Design? = none,
+  scratch: List<Int> = [],
+}
+
+// Tries each way to add the missing groups to `split`, whose tables take at least `least_size`
+// bits.
+fn Search.try_extensions(edit self, edit split: Split, least_size: Int) {
+  if least_size >= @budget or not @samples.may_fit(split, edit @scratch) { return }
+  if split.groups.size == @group_count {
+    if @samples.fit(split) is some(design) and design.size() < @budget {
+      @budget = design.size()
+      @best = design
+    }
+
+    return
+  }
+
   free_bits = split.ignored_bits()
-  var splits = List<Split>()
   for bits in 1..=free_bits {
     for row_bits in 0..=split.coarse_bits {
       group = Group { bits, shift: free_bits - bits, row_bits }
-      splits.push(Split { ..split, groups: split.groups + [group] })
+      size = @samples.least_correction_size(group, split.guard_bits)
+      split.groups.push(group)
+      @try_extensions(edit split, least_size + size)
+      _ = split.groups.pop()
     }
   }
-
-  splits
 }

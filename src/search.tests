@@ -30,3 +30,68 @@ test "more tables may be allowed than there are bits" {
   target = Target { function: :recip, input_bits: 4, output_bits: 8 }
   expect finalists(target, Int.max_value()) == finalists(target, 5)
 }
+
+// The plain search, which fits every split.
+fn plain_finalists(target: Target, max_tables: Int) -> List<Design> {
+  samples = Samples(target)
+  var designs = List<Design>()
+  for group_count in 0..max_tables {
+    passing = every_split(target, group_count).filter_map(split => samples.fit(split))
+    best = passing.min_by(design => design.size()) else continue
+    if designs.all(earlier => best.size() < earlier.size()) { designs.push(best) }
+  }
+
+  designs
+}
+
+fn every_split(target: Target, group_count: Int) -> List<Split> {
+  var splits = List<Split>()
+  for coarse_bits in 0..=target.input_bits {
+    for guard_bits in 0..=max_guard_bits {
+      splits.push(Split { input_bits: target.input_bits, coarse_bits, guard_bits, groups: [] })
+    }
+  }
+
+  for _ in 0..group_count { splits = splits.flat_map(with_each_next_group) }
+
+  splits
+}
+
+fn with_each_next_group(split: Split) -> List<Split> {
+  free_bits = split.ignored_bits()
+  var splits = List<Split>()
+  for bits in 1..=free_bits {
+    for row_bits in 0..=split.coarse_bits {
+      group = Group { bits, shift: free_bits - bits, row_bits }
+      splits.push(Split { ..split, groups: split.groups + [group] })
+    }
+  }
+
+  splits
+}
+
+test "the search finds what fitting every split finds" {
+  (input_bits, max_tables) = each((1, 4), (3, 4), (5, 4), (7, 3), (10, 2))
+  output_bits = each(1, input_bits, input_bits + 3, 32)
+  target = Target { function: each(Function.all), input_bits, output_bits }
+  expect finalists(target, max_tables) == plain_finalists(target, max_tables)
+}
+
+// The comparison above only notices a bad shortcut if it loses a winner.
+test "no shortcut rules out a split that fits, or overstates its size" {
+  target = Target { function: each(Function.all), input_bits: 6, output_bits: each(2, 6, 9) }
+  samples = Samples(target)
+  var scratch = List<Int>()
+  for split in every_split(target, each(0..3)) {
+    design = samples.fit(split) else continue
+    expect samples.least_coarse_size(split) <= design.coarse.size()
+    for index, group in split.groups {
+      expect samples.least_correction_size(group, split.guard_bits)
+        <= design.corrections[index].size()
+    }
+
+    for count in 0..=split.groups.size {
+      expect samples.may_fit(Split { ..split, groups: split.groups[..count] }, edit scratch)
+    }
+  }
+}

@@ -13,6 +13,10 @@ CASES = [
     "sqrt 10 6",
     "rsqrt 9 12 --tables 2",
     "cbrt 8 32",
+    "recip 20 20",
+    "sqrt 20 16 --tables 6",
+    "cbrt 20 32",
+    "rsqrt 20 32 --tables 1",
 ]
 
 # Each function is x^(p/q).
