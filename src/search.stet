@@ -1,4 +1,5 @@
 // Compares the splits, to find the smallest design for each number of tables.
+import parallel
 import ./design { Design, Group, Split, max_guard_bits }
 import ./fit { Samples }
 import ./target { Target }
@@ -25,15 +26,21 @@ pub fn finalists(target: Target, max_tables: TableCount) -> List<Design> {
 // several with that size, it's the first to be tried.
 fn smallest(samples: Samples, group_count: Int, budget: Int) -> Design? {
   input_bits = samples.target.input_bits
-  var search = Search { samples, group_count, budget }
+  var best: Design? = none
   for coarse_bits in 0..=input_bits {
-    for guard_bits in 0..=max_guard_bits {
+    // These searches only share their results at the end, so the winner doesn't depend on timing.
+    to_beat = best?.size() else budget
+    found = parallel.filled_by(max_guard_bits + 1, guard_bits => {
       var split = Split { input_bits, coarse_bits, guard_bits, groups: [] }
+      var search = Search { samples, group_count, budget: to_beat }
       search.try_extensions(edit split, samples.least_coarse_size(split))
-    }
+      search.best
+    })
+
+    best = found.filter_map(design => design).min_by(design => design.size()) else best
   }
 
-  search.best
+  best
 }
 
 // A branch-and-bound search. It only skips splits that can't pass, or can't be smaller than the
