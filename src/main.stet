@@ -8,7 +8,7 @@ import ./target { Function, InputBits, OutputBits, Target }
 
 // Replaces a function's table with a few small ones whose entries are added.
 data Options {
-  function: Function,       // recip, sqrt, rsqrt or cbrt, for 1 <= x < 2
+  function: Function,       // recip, sqrt, rsqrt, cbrt or log2 on [1, 2), or exp2 or sin on [0, 1)
   input_bits: InputBits,    // the bits after the point in x, up to 20
   output_bits: OutputBits,  // the bits after the point in the result, up to 32
   tables: TableCount = 4,   // the most tables to use, counting the coarse one

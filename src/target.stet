@@ -1,4 +1,6 @@
 // What a design has to compute: a function, its widths, and its exact value at each input.
+import math { pi }
+import ./series
 
 pub const max_input_bits = 20
 
@@ -10,11 +12,14 @@ pub type OutputBits = Int where 1 <= it <= max_output_bits, "has to be from 1 to
 
 // x runs from `start` up to, but not including, `start + 1`. Each function only rises or only falls
 // there, which the search relies on.
-pub table Function | formula: Str | start: Int | is_falling: Bool {
-  recip            | "1/x"        | 1          | true
-  sqrt             | "sqrt(x)"    | 1          | false
-  rsqrt            | "1/sqrt(x)"  | 1          | true
-  cbrt             | "cbrt(x)"    | 1          | false
+pub table Function | formula: Str    | start: Int | is_falling: Bool {
+  recip            | "1/x"           | 1          | true
+  sqrt             | "sqrt(x)"       | 1          | false
+  rsqrt            | "1/sqrt(x)"     | 1          | true
+  cbrt             | "cbrt(x)"       | 1          | false
+  log2             | "log2(x)"       | 1          | false
+  exp2             | "2^x"           | 0          | false
+  sin              | "sin(x pi / 2)" | 0          | false
 }
 
 // The input i stands for x = start + i / 2^input_bits, and the output y for y / 2^output_bits.
@@ -34,6 +39,9 @@ pub fn Target.estimate(self, input: Int) -> F64 {
     :sqrt => x.sqrt()
     :rsqrt => 1.0 / x.sqrt()
     :cbrt => x.cbrt()
+    :log2 => x.log2()
+    :exp2 => x.exp2()
+    :sin => (x * pi / 2.0).sin()
   }
 
   value * F64(1 << @output_bits)
@@ -42,24 +50,57 @@ pub fn Target.estimate(self, input: Int) -> F64 {
 pub fn Target.reference(self, input: Int) -> Reference {
   require 0 <= input < @input_count()
 
-  // The estimate only says where to start. Integer comparisons decide where to stop.
-  var floor = @estimate(input).to_int() else panic("the function is finite on its range")
-  while @excess(input, floor) > 0 { floor -= 1 }
-  while @excess(input, floor + 1) <= 0 { floor += 1 }
-  Reference { floor, ceiling: if @excess(input, floor) == 0 { floor } else { floor + 1 } }
-}
-
-// Has the sign of `output` minus the true value. It's the function's equation, with the roots and
-// the fractions multiplied out.
-fn Target.excess(self, input: Int, output: Int) -> i128 {
-  y = i128(output)
   x = i128(@input_count() + input)
   x_one = i128(@input_count())
   y_one = i128(1 << @output_bits)
+  t = input << (series.fraction_bits - @input_bits)
+
+  // An equation has its roots and fractions multiplied out, as y^degree * scale = goal.
   match @function {
-    :recip => y * x - y_one * x_one
-    :sqrt => y * y * x_one - y_one * y_one * x
-    :rsqrt => y * y * x - y_one * y_one * x_one
-    :cbrt => y * y * y * x_one - y_one * y_one * y_one * x
+    :recip => @solve(input, Equation { degree: 1, scale: x, goal: y_one * x_one })
+    :sqrt => @solve(input, Equation { degree: 2, scale: x_one, goal: y_one * y_one * x })
+    :rsqrt => @solve(input, Equation { degree: 2, scale: x, goal: y_one * y_one * x_one })
+    :cbrt => @solve(input, Equation { degree: 3, scale: x_one, goal: y_one * y_one * y_one * x })
+    :log2 => @round_series(input, series.log2(t))
+    :exp2 => @round_series(input, series.exp2(t))
+    :sin => @round_series(input, series.sin(t))
   }
+}
+
+data Equation { degree: Int where 1 <= it <= 3, scale: i128, goal: i128 }
+
+fn Equation.left_side(self, y: Int) -> i128 {
+  match @degree {
+    1 => @scale * y
+    2 => @scale * y * y
+    else => @scale * y * y * y
+  }
+}
+
+fn Target.solve(self, input: Int, equation: Equation) -> Reference {
+  // The estimate only says where to start. Integer comparisons decide where to stop.
+  var floor = @estimate(input).to_int() else panic("the function is finite on its range")
+  while equation.left_side(floor) > equation.goal { floor -= 1 }
+  while equation.left_side(floor + 1) <= equation.goal { floor += 1 }
+  Reference {
+    floor,
+    ceiling: if equation.left_side(floor) == equation.goal { floor } else { floor + 1 },
+  }
+}
+
+// Rounds a series' value. The result is exact, since all values within its error round alike.
+fn Target.round_series(self, input: Int, value: Int) -> Reference {
+  dropped_bits = series.fraction_bits - @output_bits
+  floor = value >> dropped_bits
+
+  // The series are exact at the first input, and the functions are irrational at all the others.
+  if input == 0 { return Reference { floor, ceiling: floor } }
+
+  // Running the widest target shows that this never happens, since it has every other's inputs, and
+  // every other's points of rounding.
+  if (value - series.max_error) >> dropped_bits != (value + series.max_error) >> dropped_bits {
+    panic("the series is too close to a whole number to round")
+  }
+
+  Reference { floor, ceiling: floor + 1 }
 }

@@ -13,10 +13,14 @@ test "a value between two outputs allows both" {
   expect rounded(:sqrt, 1, 8, 1) == (313, 314)   // 313.53
   expect rounded(:rsqrt, 1, 8, 1) == (209, 210)  // 209.02
   expect rounded(:cbrt, 1, 8, 1) == (293, 294)   // 293.05
+  expect rounded(:log2, 1, 8, 1) == (149, 150)   // 149.75
+  expect rounded(:exp2, 1, 8, 1) == (362, 363)   // 362.04
+  expect rounded(:sin, 1, 8, 1) == (181, 182)    // 181.02
 }
 
 test "a whole value allows only itself" {
-  expect rounded(each(:recip, :sqrt, :rsqrt, :cbrt), 20, 32, 0) == (1 << 32, 1 << 32)
+  expect rounded(each(:recip, :sqrt, :rsqrt, :cbrt, :exp2), 20, 32, 0) == (1 << 32, 1 << 32)
+  expect rounded(each(:log2, :sin), 20, 32, 0) == (0, 0)
   expect rounded(:sqrt, 4, 8, 9) == (320, 320)   // sqrt(25/16) = 5/4
   expect rounded(:cbrt, 6, 8, 61) == (320, 320)  // cbrt(125/64) = 5/4
 }

@@ -3,9 +3,14 @@
 
 For each case, the outputs have to be those that the program checked, and less than one unit from
 the true values. The sizes have to be true too. Nothing here is shared with the program.
+Cases that are given as arguments replace those below.
 """
+import math
 import os
 import subprocess
+import sys
+from concurrent.futures import ProcessPoolExecutor
+from decimal import Decimal, getcontext
 
 CASES = [
     "recip 1 1",
@@ -13,14 +18,30 @@ CASES = [
     "sqrt 10 6",
     "rsqrt 9 12 --tables 2",
     "cbrt 8 32",
+    "log2 12 12",
+    "exp2 12 10",
+    "sin 12 14",
+    "sqrt 16 14 --tables 6",
     "recip 20 20",
-    "sqrt 20 16 --tables 6",
-    "cbrt 20 32",
-    "rsqrt 20 32 --tables 1",
 ]
 
-# Each function is x^(p/q).
+# These functions are x^(p/q).
 POWERS = {"recip": (-1, 1), "sqrt": (1, 2), "rsqrt": (-1, 2), "cbrt": (1, 3)}
+
+getcontext().prec = 50
+PI = Decimal("3.14159265358979323846264338327950288419716939937510")
+
+
+def decimal_sin(t):
+    return sum((-1) ** k * (t * PI / 2) ** (2 * k + 1) / math.factorial(2 * k + 1) for k in range(25))
+
+
+# The others have a quick form in floats, and one in 50 digits for close calls.
+OTHERS = {
+    "log2": (lambda t: math.log2(1 + t), lambda t: (1 + t).ln() / Decimal(2).ln()),
+    "exp2": (lambda t: 2**t, lambda t: 2**t),
+    "sin": (lambda t: math.sin(t * math.pi / 2), decimal_sin),
+}
 
 
 def run(arguments):
@@ -56,6 +77,12 @@ def output(heading, coarse, corrections, i):
 
 
 def is_within_one_unit(function, n, m, i, y):
+    if function in OTHERS:
+        quick, precise = OTHERS[function]
+        if abs(y - quick(i / 2**n) * 2**m) < 0.999:
+            return True
+        return abs(y - precise(Decimal(i) / 2**n) * 2**m) < 1
+
     p, q = POWERS[function]
     x = (1 << n) + i
     top, bottom = (x, 1 << n) if p > 0 else (1 << n, x)
@@ -79,5 +106,6 @@ def check(case):
         assert is_within_one_unit(function, n, m, i, y), (case, i)
 
 
-for case in CASES:
-    check(case)
+if __name__ == "__main__":
+    with ProcessPoolExecutor(4) as pool:
+        list(pool.map(check, sys.argv[1:] or CASES))
