@@ -19,6 +19,9 @@ pub const max_guard_bits = 7
 pub type GuardBits = Int where 0 <= it <= max_guard_bits
 pub type BitCount = Int where 0 <= it <= max_input_bits
 
+// An entry is stored in a whole number of words of this many bits.
+pub type WordBits = Int where 1 <= it <= 32, "has to be from 1 to 32"
+
 // `bits` bits of the input, which have `shift` bits below them.
 pub data Group { bits: InputBits, shift: BitCount, row_bits: BitCount }
 

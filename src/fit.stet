@@ -5,18 +5,24 @@
 // exact, so it accepts smaller splits than a bound on the error would.
 import arrays
 import parallel
-import ./design { Design, Group, GuardBits, Split, Table }
+import ./design { Design, Group, GuardBits, Split, Table, WordBits }
 import ./target { Reference, Target }
 
 // The function at every input, worked out once for all the splits.
-pub type Samples { pub readonly target: Target, references: List<Reference>, estimates: List<F64> }
+pub type Samples {
+  pub readonly target: Target,
+  word_bits: WordBits,
+  references: List<Reference>,
+  estimates: List<F64>,
+}
 
 // The values that a coarse entry may have, with both ends included.
 data Range { low: Int, high: Int }
 
-pub fn Samples.new(target: Target) -> Samples {
+pub fn Samples.new(target: Target, word_bits: WordBits = 1) -> Samples {
   Samples {
     target,
+    word_bits,
     references: parallel.filled_by(target.input_count(), input => target.reference(input)),
     estimates: parallel.filled_by(target.input_count(), input => target.estimate(input)),
   }
@@ -36,16 +42,16 @@ pub fn Samples.fit(self, split: Split) -> Design? {
     top = max(top, range.low)
   }
 
-  width = width_for(max(top - offset, 0))
+  span = max(top - offset, 0)
+  largest = (1 << span.bit_width()) - 1
 
-  // The middle of a range gives the least error, so an entry is as near to it as the width allows.
-  entries =
-    ranges.map(range => (((range.low + range.high) >> 1) - offset).clamp(0, (1 << width) - 1))
+  // The middle of a range gives the least error, so an entry is as near to it as the span allows.
+  entries = ranges.map(range => (((range.low + range.high) >> 1) - offset).clamp(0, largest))
   Design {
     split,
     offset,
     subtracts: @target.function.is_falling,
-    coarse: Table { width, entries },
+    coarse: Table { width: @width_for(largest), entries },
     corrections: split.groups.map(group => @correction_table(group, split.guard_bits)),
   }
 }
@@ -71,18 +77,20 @@ pub fn Samples.least_coarse_size(self, split: Split) -> Int {
   })
 
   span = max(left.low - right.high, right.low - left.high) / 2
-  width_for(max(span, 0)) << split.coarse_bits
+  @width_for(max(span, 0)) << split.coarse_bits
 }
 
 // Returns a size that the group's table can't be under, from the last entries of its end rows.
 pub fn Samples.least_correction_size(self, group: Group, guard_bits: GuardBits) -> Int {
   slope = max(@slope(group, guard_bits, 0), @slope(group, guard_bits, (1 << group.row_bits) - 1))
-  width_for(correction_entry(slope, group.row_length() - 1)) * group.entry_count()
+  @width_for(correction_entry(slope, group.row_length() - 1)) * group.entry_count()
 }
 
 fn end_cells(split: Split) -> [Int; 2] { [0, (1 << split.coarse_bits) - 1] }
 
-fn width_for(largest_entry: Int) -> Int { max(largest_entry.bit_width(), 1) }
+fn Samples.width_for(self, largest_entry: Int) -> Int {
+  max(largest_entry.bit_width(), 1).round_up(@word_bits)
+}
 
 fn Samples.correction_table(self, group: Group, guard_bits: GuardBits) -> Table {
   var entries = List<Int>()
@@ -91,7 +99,7 @@ fn Samples.correction_table(self, group: Group, guard_bits: GuardBits) -> Table 
     for column in 0..group.row_length() { entries.push(correction_entry(slope, column)) }
   }
 
-  Table { width: width_for(entries.max() else panic("a table has a row")), entries }
+  Table { width: @width_for(entries.max() else panic("a table has a row")), entries }
 }
 
 // Returns how far the sum should move for each step of the group, ignoring the sign. It's the mean

@@ -44,7 +44,7 @@ pub fn text(target: Target, design: Design) -> Text {
 // The entries have commas, so that they can be pasted into an array.
 fn add_table(edit out: Text, values: Table) {
   out.add(" entries={values.entries.size} width={values.width} size={values.size()}\n")
-  digits = "{(1 << values.width) - 1}".size
+  digits = "{values.entries.max() else panic("a table has entries")}".size
   for line in values.entries.chunks(entries_per_line) {
     out.add(" ")
     for entry in line { out.add(" {"{entry}".pad_start(digits)},") }

@@ -2,6 +2,7 @@ import cli
 import io
 import ./check
 import ./comparison
+import ./design { WordBits }
 import ./listing
 import ./search { TableCount }
 import ./target { Function, InputBits, OutputBits, Target }
@@ -12,6 +13,7 @@ data Options {
   input_bits: InputBits,    // the bits after the point in x, up to 20
   output_bits: OutputBits,  // the bits after the point in the result, up to 32
   tables: TableCount = 4,   // the most tables to use, counting the coarse one
+  word: WordBits = 1,       // round each entry's width up to a multiple of this, such as 8
   outputs: Bool,            // print each input and its checked output, in place of the tables
 }
 
@@ -30,7 +32,7 @@ fn outputs_text(outputs: [Int]) -> Text {
 
 // Returns all that the command prints.
 fn report(target: Target, options: Options) -> Text {
-  finalists = search.finalists(target, options.tables)
+  finalists = search.finalists(target, options.tables, options.word)
   winner = finalists.last() else panic("a single table always fits")
   text = "{comparison.text(finalists)}\n{listing.text(target, winner)}"
   outputs = check.checked_listing(target, text) catch e {

@@ -1,6 +1,6 @@
 // Compares the splits, to find the smallest design for each number of tables.
 import parallel
-import ./design { Design, Group, Split, max_guard_bits }
+import ./design { Design, Group, Split, WordBits, max_guard_bits }
 import ./fit { Samples }
 import ./target { Target }
 
@@ -9,8 +9,8 @@ pub type TableCount = Int where it >= 1, "has to be at least 1"
 
 // Returns the smallest design for each number of tables at which there's a saving. So the first is
 // a single table, and the last is the winner.
-pub fn finalists(target: Target, max_tables: TableCount) -> List<Design> {
-  samples = Samples(target)
+pub fn finalists(target: Target, max_tables: TableCount, word_bits: WordBits = 1) -> List<Design> {
+  samples = Samples(target, word_bits)
   var designs = List<Design>()
 
   // Each correction table takes at least one bit of the input.

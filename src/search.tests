@@ -32,8 +32,8 @@ test "more tables may be allowed than there are bits" {
 }
 
 // The plain search, which fits every split.
-fn plain_finalists(target: Target, max_tables: Int) -> List<Design> {
-  samples = Samples(target)
+fn plain_finalists(target: Target, max_tables: Int, word_bits: WordBits = 1) -> List<Design> {
+  samples = Samples(target, word_bits)
   var designs = List<Design>()
   for group_count in 0..max_tables {
     passing = every_split(target, group_count).filter_map(split => samples.fit(split))
@@ -77,7 +77,17 @@ test "the search finds what fitting every split finds" {
   expect finalists(target, max_tables) == plain_finalists(target, max_tables)
 }
 
-// The comparison above only notices a bad shortcut if it loses a winner.
+test "with whole words, each width is rounded up before the splits are compared" {
+  target = Target { function: each(:recip, :sin), input_bits: 7, output_bits: each(6, 9, 32) }
+  word_bits = each(8, 32)
+  designs = finalists(target, 3, word_bits)
+  expect designs == plain_finalists(target, 3, word_bits)
+  for design in designs {
+    expect ([design.coarse] + design.corrections).all(part => part.width % word_bits == 0)
+  }
+}
+
+// A comparison with the plain search only notices a bad shortcut if it loses a winner.
 test "no shortcut rules out a split that fits, or overstates its size" {
   target = Target { function: each(Function.all), input_bits: 6, output_bits: each(2, 6, 9) }
   samples = Samples(target)

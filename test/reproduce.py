@@ -18,6 +18,8 @@ CASES = [
     "sqrt 10 6",
     "rsqrt 9 12 --tables 2",
     "cbrt 8 32",
+    "cbrt 10 32 --word 32",
+    "recip 12 12 --word 8",
     "log2 12 12",
     "exp2 12 10",
     "sin 12 14",
