@@ -21,7 +21,8 @@ Options is cli.Cli {
   function as "FUNCTION",
   input_bits as "INPUT_BITS",
   output_bits as "OUTPUT_BITS",
-  tables as "-t --tables N"
+  tables as "-t --tables N",
+  word as "-w --word BITS"
 }
 
 fn outputs_text(outputs: [Int]) -> Text {

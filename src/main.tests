@@ -27,7 +27,7 @@ test "prints the comparison, and then the smallest design" with scenarios {
 
 test "--word counts memory in whole words" with scenarios {
   with_tool(() => {
-    (_, design) = listing.read(run_command("recip 8 8 --word 8").stdout)
+    (_, design) = listing.read(run_command("recip 8 8 -w 8").stdout)
     expect design.coarse.width == 8 and design.corrections.all(part => part.width == 8)
     expect refusal("recip 8 8 --word 0")
       == "smalltables: --word: has to be from 1 to 32 (see --help)"
