@@ -1,7 +1,7 @@
 // The last word on a design. It shares nothing with the search but the references.
 import ./design { Design }
 import ./listing
-import ./target { Target }
+import ./target { Target, is_within_one_unit }
 
 // An input whose output is a unit or more from the true value.
 pub data WrongOutput { input: Int, output: Int }
@@ -11,6 +11,13 @@ pub data WrongTarget {}
 
 // Checks the design that a listing describes, from its text alone, and returns the outputs.
 pub fn checked_listing(target: Target, text: Str) -> List<Int> {
+  claim if succeeds { result.size == 1 << target.input_bits }
+  claim if succeeds {
+    every input, output in result {
+      output == listing.read(text).1.output(input) and is_within_one_unit(target, input, output)
+    }
+  }
+
   (printed_target, design) = listing.read(text)
   if printed_target != target { fail WrongTarget {} }
   checked_outputs(target, design)
@@ -19,6 +26,12 @@ pub fn checked_listing(target: Target, text: Str) -> List<Int> {
 // Tries every input, and returns the outputs. Fails at the first that's wrong.
 pub fn checked_outputs(target: Target, design: Design) -> List<Int> {
   require design.split.input_bits == target.input_bits
+  claim if succeeds { result.size == 1 << target.input_bits }
+  claim if succeeds {
+    every input, output in result {
+      output == design.output(input) and is_within_one_unit(target, input, output)
+    }
+  }
 
   var outputs = List<Int>()
   for input in 0..target.input_count() {

@@ -5,7 +5,7 @@ import ./comparison
 import ./design { WordBits }
 import ./listing
 import ./search { TableCount }
-import ./target { Function, InputBits, OutputBits, Target }
+import ./target { Function, InputBits, OutputBits, Target, is_within_one_unit }
 
 // Replaces a function's table with a few small ones whose entries are added.
 data Options {
@@ -33,6 +33,13 @@ fn outputs_text(outputs: [Int]) -> Text {
 
 // Returns all that the command prints.
 fn report(target: Target, options: Options) -> Text {
+  // The tables, as they're read from the very text that's printed, are right on every input.
+  claim if not options.outputs {
+    every input in 0..1 << target.input_bits {
+      is_within_one_unit(target, input, listing.read(result).1.output(input))
+    }
+  }
+
   finalists = search.finalists(target, options.tables, options.word)
   winner = finalists.last() else panic("a single table always fits")
   text = "{comparison.text(finalists)}\n{listing.text(target, winner)}"

@@ -47,8 +47,27 @@ pub fn Target.estimate(self, input: Int) -> F64 {
   value * F64(1 << @output_bits)
 }
 
+// Says that y - 1 < f(x) < y + 1, in output units, with both sides raised to the root's degree. It
+// says nothing of the functions that have no such form.
+pub spec fn is_within_one_unit(target: Target, input: Int, y: Int) -> Bool {
+  d = 1 << target.input_bits
+  x = d + input  // The real x is x / d.
+  u = 1 << target.output_bits
+  below = y - 1
+  above = y + 1
+  match target.function {
+    :recip => below * x < u * d < above * x
+    :sqrt => below >= 0 and below * below * d < u * u * x < above * above * d
+    :rsqrt => below >= 0 and below * below * x < u * u * d < above * above * x
+    :cbrt => below * below * below * d < u * u * u * x < above * above * above * d
+    :log2 | :exp2 | :sin => true
+  }
+}
+
 pub fn Target.reference(self, input: Int) -> Reference {
   require 0 <= input < @input_count()
+  claim is_within_one_unit(self, input, result.floor)
+  claim is_within_one_unit(self, input, result.ceiling)
 
   x = i128(@input_count() + input)
   x_one = i128(@input_count())
@@ -67,6 +86,9 @@ pub fn Target.reference(self, input: Int) -> Reference {
   }
 }
 
+// The roots and reciprocals are all over 1/2, so they're at least one unit.
+type Positive = Int where it >= 1
+
 data Equation { degree: Int where 1 <= it <= 3, scale: i128, goal: i128 }
 
 fn Equation.left_side(self, y: Int) -> i128 {
@@ -79,7 +101,7 @@ fn Equation.left_side(self, y: Int) -> i128 {
 
 fn Target.solve(self, input: Int, equation: Equation) -> Reference {
   // The estimate only says where to start. Integer comparisons decide where to stop.
-  var floor = @estimate(input).to_int() else panic("the function is finite on its range")
+  var floor: Positive = @estimate(input).to_int() else panic("the function is finite on its range")
   while equation.left_side(floor) > equation.goal { floor -= 1 }
   while equation.left_side(floor + 1) <= equation.goal { floor += 1 }
   Reference {
