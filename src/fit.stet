@@ -3,7 +3,6 @@
 // The corrections come from the function's slope. Once they're fixed, each input allows a range of
 // values for its cell's coarse entry, and the split passes if each cell's ranges overlap. That's
 // exact, so it accepts smaller splits than a bound on the error would.
-import arrays
 import parallel
 import ./design { Design, Group, GuardBits, Split, Table, WordBits }
 import ./target { Reference, Target }
@@ -65,19 +64,22 @@ pub fn Samples.may_fit(self, split: Split, edit scratch: List<Int>) -> Bool {
 
 // Returns a size that the coarse table can't be under, whatever the split's groups are.
 pub fn Samples.least_coarse_size(self, split: Split) -> Int {
-  // A cell's first and last inputs have mirrored corrections, which add up to the same in every
-  // cell. So the outputs at those two bound twice the cell's entry, apart from that constant.
-  [left, right] = arrays.map(end_cells(split), cell => {
-    first = @references[cell << split.cell_bits()]
-    last = @references[((cell + 1) << split.cell_bits()) - 1]
-    Range {
-      low: (first.floor + last.floor) << split.guard_bits,
-      high: ((first.ceiling + last.ceiling + 2) << split.guard_bits) - 2,
-    }
-  })
-
+  [first_cell, last_cell] = end_cells(split)
+  left = @doubled_range(split, first_cell)
+  right = @doubled_range(split, last_cell)
   span = max(left.low - right.high, right.low - left.high) / 2
   @width_for(max(span, 0)) << split.coarse_bits
+}
+
+// A cell's first and last inputs have mirrored corrections, which add up to the same in every cell.
+// So the outputs at those two bound twice the cell's entry, plus that constant.
+fn Samples.doubled_range(self, split: Split, cell: Int) -> Range {
+  first = @references[cell << split.cell_bits()]
+  last = @references[((cell + 1) << split.cell_bits()) - 1]
+  Range {
+    low: (first.floor + last.floor) << split.guard_bits,
+    high: ((first.ceiling + last.ceiling + 2) << split.guard_bits) - 2,
+  }
 }
 
 // Returns a size that the group's table can't be under, from the last entries of its end rows.
