@@ -29,10 +29,7 @@ pub fn Samples.new(target: Target, word_bits: WordBits = 1) -> Samples {
 
 // Returns none if no coarse table puts every output within one unit.
 pub fn Samples.fit(self, split: Split) -> Design? {
-  var ranges = List<Range>(), scratch = List<Int>()
-  for cell in 0..1 << split.coarse_bits {
-    ranges.push(try @coarse_range(split, cell, 1 << split.ignored_bits(), edit scratch))
-  }
+  ranges = try @coarse_ranges(split)
 
   // No entry has to be below the lowest upper end, or above the highest lower end.
   var offset = Int.max_value(), top = Int.min_value()
@@ -59,15 +56,15 @@ pub fn Samples.fit(self, split: Split) -> Design? {
 // than `fit`, as it tries only the two end cells, in one of which the function bends the most.
 pub fn Samples.may_fit(self, split: Split, edit scratch: List<Int>) -> Bool {
   // Further groups would add the same amount to all the inputs whose ignored bits are zero.
-  end_cells(split).all(cell => @coarse_range(split, cell, 1, edit scratch) is not none)
+  @end_cells(split).all(cell => @coarse_range(split, cell, 1, edit scratch) is not none)
 }
 
 // Returns a size that the coarse table can't be under, whatever the split's groups are.
 pub fn Samples.least_coarse_size(self, split: Split) -> Int {
-  [first_cell, last_cell] = end_cells(split)
-  left = @doubled_range(split, first_cell)
-  right = @doubled_range(split, last_cell)
-  span = max(left.low - right.high, right.low - left.high) / 2
+  [one_end, other_end] = @end_cells(split)
+  a = @doubled_range(split, one_end)
+  b = @doubled_range(split, other_end)
+  span = max(a.low - b.high, b.low - a.high) / 2
   @width_for(max(span, 0)) << split.coarse_bits
 }
 
@@ -88,7 +85,11 @@ pub fn Samples.least_correction_size(self, group: Group, guard_bits: GuardBits) 
   @width_for(correction_entry(slope, group.row_length() - 1)) * group.entry_count()
 }
 
-fn end_cells(split: Split) -> [Int; 2] { [0, (1 << split.coarse_bits) - 1] }
+// The one where the function bends most comes first.
+fn Samples.end_cells(self, split: Split) -> [Int; 2] {
+  last = (1 << split.coarse_bits) - 1
+  if @target.function.bends_most_at_end { [last, 0] } else { [0, last] }
+}
 
 fn Samples.width_for(self, largest_entry: Int) -> Int {
   max(largest_entry.bit_width(), 1).round_up(@word_bits)
@@ -120,6 +121,21 @@ fn Samples.slope(self, group: Group, guard_bits: GuardBits, row: Int) -> F64 {
 // Rounding down gives the nearest entry, since an entry t stands for t + 1/2.
 fn correction_entry(slope: F64, column: Int) -> Int {
   (slope * (F64(column) + 0.5)).to_int() else panic("a slope is finite")
+}
+
+// Returns each cell's range. It starts where the function bends most, since a split that's going to
+// fail usually fails there.
+fn Samples.coarse_ranges(self, split: Split) -> List<Range>? {
+  is_backward = @target.function.bends_most_at_end
+  count = 1 << split.coarse_bits
+  var ranges = List<Range>(), scratch = List<Int>()
+  for step in 0..count {
+    cell = if is_backward { count - 1 - step } else { step }
+    ranges.push(try @coarse_range(split, cell, 1 << split.ignored_bits(), edit scratch))
+  }
+
+  if is_backward { ranges.reverse() }
+  ranges
 }
 
 // Returns the coarse entries that suit the cell's inputs, or none if there aren't any. Of the

@@ -12,14 +12,14 @@ pub type OutputBits = Int where 1 <= it <= max_output_bits, "has to be from 1 to
 
 // x runs from `start` up to, but not including, `start + 1`. Each function only rises or only falls
 // there, which the search relies on.
-pub table Function | formula: Str    | start: Int | is_falling: Bool {
-  recip            | "1/x"           | 1          | true
-  sqrt             | "sqrt(x)"       | 1          | false
-  rsqrt            | "1/sqrt(x)"     | 1          | true
-  cbrt             | "cbrt(x)"       | 1          | false
-  log2             | "log2(x)"       | 1          | false
-  exp2             | "2^x"           | 0          | false
-  sin              | "sin(x pi / 2)" | 0          | false
+pub table Function | formula: Str    | start: Int | is_falling: Bool | bends_most_at_end: Bool {
+  recip            | "1/x"           | 1          | true             | false
+  sqrt             | "sqrt(x)"       | 1          | false            | false
+  rsqrt            | "1/sqrt(x)"     | 1          | true             | false
+  cbrt             | "cbrt(x)"       | 1          | false            | false
+  log2             | "log2(x)"       | 1          | false            | false
+  exp2             | "2^x"           | 0          | false            | true
+  sin              | "sin(x pi / 2)" | 0          | false            | true
 }
 
 // The input i stands for x = start + i / 2^input_bits, and the output y for y / 2^output_bits.
