@@ -12,3 +12,10 @@
 3. No design that was tried, and passes, is smaller than the one that I'm given.
 4. The printed sizes are true: each table has that many entries, and each entry fits in its width.
 5. I get a design for every function and pair of widths in range, and an input of over twenty bits is refused.
+
+## Other rules
+- A size counts only the tables' entries, and not the offset or the code that adds them. An entry takes at least one bit.
+- Of designs with the same size, the winner has the fewest tables, then the fewest coarse bits, and then the fewest guard bits.
+- The comparison leaves out a number of tables that saves nothing over fewer.
+- An output may be rounded either way, so a run of outputs isn't always monotonic, and one near the top of the range may equal the function's limit, such as 2 for `exp2`.
+- A word is at most 32 bits, though an entry may take several.

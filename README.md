@@ -1,3 +1,60 @@
 # smalltables
 
-Replaces one large function table with a few small ones whose entries are added. SPEC.md has the brief.
+Replaces one large function table with a few small ones whose entries are added, for controllers that have no fast multiplier. It compares the ways to split the input's bits between a coarse table and some correction tables, checks the smallest on every input, and prints it.
+
+    stet build -o tmp/smalltables
+    tmp/smalltables recip 6 6 --tables 2
+
+That prints the best design for each number of tables, a recipe for using the tables, and then the winner:
+
+    # tables      bits  saving  split of the input, from its top bit
+    #      1       160    1.0x  5 coarse + 1 ignored
+    #      2        88    1.8x  4 coarse + 2 in 4 rows
+    ...
+    function=recip input_bits=6 output_bits=6
+    guard_bits=0 offset=32 corrections=subtracted
+
+    coarse index_bits=4 entries=16 width=5 size=80
+      30, 26, 23, 20, 18, 15, 13, 11,
+       9,  8,  6,  5,  3,  2,  1,  0,
+
+    correction row_bits=2 group_bits=2 shift=0 entries=8 width=1 size=8
+      0, 1, 0, 0, 0, 0, 0, 0,
+
+    total size=88
+
+The saving grows with the widths. Against the best single table, `recip 16 16` takes 41 times less memory, and `recip 20 20` 133 times less.
+
+## Usage
+
+    smalltables [options] FUNCTION INPUT_BITS OUTPUT_BITS
+
+| FUNCTION | Value | The input i stands for |
+|-|-|-|
+| `recip`, `sqrt`, `rsqrt`, `cbrt`, `log2` | 1/x, √x, 1/√x, ∛x, log₂ x | x = 1 + i / 2^INPUT_BITS |
+| `exp2`, `sin` | 2^x, sin(xπ/2) | x = i / 2^INPUT_BITS |
+
+INPUT_BITS is from 1 to 20, and OUTPUT_BITS from 1 to 32. The output counts units of 2^-OUTPUT_BITS.
+
+- `--tables N` is the most tables to use, counting the coarse one. The default is 4.
+- `--word BITS` rounds each entry's width up to a multiple of BITS before the splits are compared. Use 8 if you'll store entries in whole bytes. The default counts packed bits.
+- `--outputs` prints each input and its checked output in place of the tables, to test your controller's code against.
+
+It exits with 2 for a wrong command line, and 1 if the output can't be written.
+
+At 20 input bits, a run with four tables takes under a second on four cores, and up to 170 MB. Each further table takes several times as long: some seconds for six, and minutes for eight or more.
+
+## What's tried
+The input's top bits index the coarse table. The rest are cut into groups, each with a correction table, and the lowest may be ignored. A correction table has a row for each value of some of the top bits, and stores only half of each row, as the other half mirrors it. The search covers every such split, with 0 to 7 guard bits. Corrections come from the function's slope, and coarse entries are then solved for exactly.
+
+## What's proved and what's tested
+**Checked on every run.** Before anything is printed, the listing is read back from its text. Its sizes are checked against its entries, and its output at every input against an exact integer reference. If either failed, the program would panic and print no tables.
+
+**Proved.** For `recip`, `sqrt`, `rsqrt` and `cbrt`, that check can't be skipped or fooled: if a listing is made, its tables, as the program reads and adds them, are less than one unit from the true value at every input. For every function, the checked outputs are the ones that those tables give.
+
+**Only tested.**
+- The references for `log2`, `exp2` and `sin`. They come from 61-bit integer series, whose error was bounded by hand.
+- That the recipe in the listing says what the program does. A separate Python script follows it, and compares the outputs with true values of its own.
+- That the winner is the smallest passing design. The search is compared with one that fits every split, at up to 10 input bits.
+- That a design is always found. slow/every_width.sh asks for every function and pair of widths.
+- The code that reads the command line and writes the output.
