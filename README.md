@@ -54,7 +54,7 @@ The input's top bits index the coarse table. The rest are cut into groups, each 
 
 **Only tested.**
 - The references for `log2`, `exp2` and `sin`. They come from 61-bit integer series, whose error was bounded by hand.
-- That the recipe in the listing says what the program does. A separate Python script follows it, and compares the outputs with true values of its own.
+- That the listing's words are true. test/reproduce.py runs the printed recipe itself, with its four English phrases put into Python, and compares the outputs with its own values of the printed formula.
 - That the winner is the smallest passing design. The search is compared with one that fits every split, at up to 10 input bits.
 - That a design is always found. slow/every_width.sh asks for every function and pair of widths.
 - The code that reads the command line and writes the output.

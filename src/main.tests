@@ -9,6 +9,44 @@ fn refusal(arguments: Str) -> Text {
   result.stderr.lines()[0]
 }
 
+// test/reproduce.py shows that these words are true. This notices any change to them.
+test "prints README.md's example, word for word" with scenarios {
+  with_tool(() => {
+    stdout = """
+      # The smallest design for each number of tables that saves memory. The last is chosen.
+      # tables      bits  saving  split of the input, from its top bit
+      #      1       160    1.0x  5 coarse + 1 ignored
+      #      2        88    1.8x  4 coarse + 2 in 4 rows
+
+      # y / 2^6 is 1/x, where x = 1 + i / 2^6. Sizes are in bits.
+      # To work out y from i, where ~t is -t - 1:
+      #   sum = offset + coarse[i >> (input_bits - index_bits)]
+      #   for each correction table:
+      #     half = 1 << (group_bits - 1)
+      #     row = (i >> (input_bits - row_bits)) << (group_bits - 1)
+      #     column = (i >> shift) & (half + half - 1)
+      #     t = table[row + column - half] if column >= half else ~table[row + half - 1 - column]
+      #     sum = sum + t if corrections are added, or sum - t if they're subtracted
+      #   y = sum >> guard_bits
+
+      function=recip input_bits=6 output_bits=6
+      guard_bits=0 offset=32 corrections=subtracted
+
+      coarse index_bits=4 entries=16 width=5 size=80
+        30, 26, 23, 20, 18, 15, 13, 11,
+         9,  8,  6,  5,  3,  2,  1,  0,
+
+      correction row_bits=2 group_bits=2 shift=0 entries=8 width=1 size=8
+        0, 1, 0, 0, 0, 0, 0, 0,
+
+      total size=88
+
+      """
+
+    expect run_command("recip 6 6 --tables 2") == CommandResult { stdout }
+  })
+}
+
 test "prints the comparison, and then the smallest design" with scenarios {
   with_tool(() => {
     result = run_command("recip 8 8 --tables 3")

@@ -1,12 +1,14 @@
 #!/usr/bin/env python3
 """Uses the built program's tables as a stranger would, by following the recipe in the listing.
 
-For each case, the outputs have to be those that the program checked, and less than one unit from
-the true values. The sizes have to be true too. Nothing here is shared with the program.
+The recipe's own lines are run as Python, and the true values are those of the formula above it. For
+each case, the outputs have to be those that the program checked, and less than one unit from the
+true values. The sizes have to be true too. Nothing here is shared with the program.
 Cases that are given as arguments replace those below.
 """
 import math
 import os
+import re
 import subprocess
 import sys
 from concurrent.futures import ProcessPoolExecutor
@@ -27,22 +29,44 @@ CASES = [
     "recip 20 20",
 ]
 
-# These functions are x^(p/q).
-POWERS = {"recip": (-1, 1), "sqrt": (1, 2), "rsqrt": (-1, 2), "cbrt": (1, 3)}
+# What README.md promises: each function's formula, and where x starts.
+FUNCTIONS = {
+    "recip": ("1/x", 1),
+    "sqrt": ("sqrt(x)", 1),
+    "rsqrt": ("1/sqrt(x)", 1),
+    "cbrt": ("cbrt(x)", 1),
+    "log2": ("log2(x)", 1),
+    "exp2": ("2^x", 0),
+    "sin": ("sin(x pi / 2)", 0),
+}
+
+# These formulas are x^(p/q).
+POWERS = {"1/x": (-1, 1), "sqrt(x)": (1, 2), "1/sqrt(x)": (-1, 2), "cbrt(x)": (1, 3)}
 
 getcontext().prec = 50
 PI = Decimal("3.14159265358979323846264338327950288419716939937510")
 
 
-def decimal_sin(t):
-    return sum((-1) ** k * (t * PI / 2) ** (2 * k + 1) / math.factorial(2 * k + 1) for k in range(25))
+def decimal_sin(x):
+    return sum((-1) ** k * (x * PI / 2) ** (2 * k + 1) / math.factorial(2 * k + 1) for k in range(25))
 
 
 # The others have a quick form in floats, and one in 50 digits for close calls.
 OTHERS = {
-    "log2": (lambda t: math.log2(1 + t), lambda t: (1 + t).ln() / Decimal(2).ln()),
-    "exp2": (lambda t: 2**t, lambda t: 2**t),
-    "sin": (lambda t: math.sin(t * math.pi / 2), decimal_sin),
+    "log2(x)": (math.log2, lambda x: x.ln() / Decimal(2).ln()),
+    "2^x": (lambda x: 2**x, lambda x: 2**x),
+    "sin(x pi / 2)": (lambda x: math.sin(x * math.pi / 2), decimal_sin),
+}
+
+MEANING = r"# y / 2\^(\d+) is (.+), where x = (\d+) \+ i / 2\^(\d+)\. Sizes are in bits\."
+
+# The recipe's phrases that are in English, and the same in Python, whose ~t is also -t - 1. If one
+# is reworded, the recipe no longer compiles.
+PHRASES = {
+    "To work out y from i, where ~t is -t - 1:": "def output(i):",
+    "for each correction table:": "for row_bits, group_bits, shift, table in correction_tables:",
+    "if corrections are added, or": "if corrections == 'added' else",
+    "if they're subtracted": "if corrections == 'subtracted' else None",
 }
 
 
@@ -65,28 +89,38 @@ def parse(listing):
     return sections
 
 
-def output(heading, coarse, corrections, i):
-    n = heading["input_bits"]
-    total = heading["offset"] + coarse["values"][i >> (n - coarse["index_bits"])]
-    for table in corrections:
-        half = 1 << (table["group_bits"] - 1)
-        row = (i >> (n - table["row_bits"])) << (table["group_bits"] - 1)
-        column = (i >> table["shift"]) & (half + half - 1)
-        values = table["values"]
-        t = values[row + column - half] if column >= half else ~values[row + half - 1 - column]
-        total += t if heading["corrections"] == "added" else -t
-    return total >> heading["guard_bits"]
+def follow(recipe, heading, coarse, corrections):
+    """Returns the function that the recipe describes. It sees only what the listing has."""
+    source = "".join(line.removeprefix("# ") + "\n" for line in recipe) + "  return y"
+    for english, python in PHRASES.items():
+        source = source.replace(english, python)
+    names = {
+        **heading,
+        "index_bits": coarse["index_bits"],
+        "coarse": by_index(coarse),
+        "correction_tables": [
+            (table["row_bits"], table["group_bits"], table["shift"], by_index(table))
+            for table in corrections
+        ],
+    }
+    exec(source, names)
+    return names["output"]
 
 
-def is_within_one_unit(function, n, m, i, y):
-    if function in OTHERS:
-        quick, precise = OTHERS[function]
-        if abs(y - quick(i / 2**n) * 2**m) < 0.999:
+def by_index(table):
+    """A list would let a negative index count from the end, as a controller's array doesn't."""
+    return dict(enumerate(table["values"]))
+
+
+def is_within_one_unit(formula, x, n, m, y):
+    """Says whether y / 2^m is less than 1 / 2^m from the formula's value at x / 2^n."""
+    if formula in OTHERS:
+        quick, precise = OTHERS[formula]
+        if abs(y - quick(x / 2**n) * 2**m) < 0.999:
             return True
-        return abs(y - precise(Decimal(i) / 2**n) * 2**m) < 1
+        return abs(y - precise(Decimal(x) / 2**n) * 2**m) < 1
 
-    p, q = POWERS[function]
-    x = (1 << n) + i
+    p, q = POWERS[formula]
     top, bottom = (x, 1 << n) if p > 0 else (1 << n, x)
     return (y - 1) ** q * bottom < top << (q * m) < (y + 1) ** q * bottom
 
@@ -94,18 +128,27 @@ def is_within_one_unit(function, n, m, i, y):
 def check(case):
     function, n, m = case.split()[:3]
     n, m = int(n), int(m)
-    heading, coarse, *corrections, total = parse(run(case))
+    listing = run(case)
+    heading, coarse, *corrections, total = parse(listing)
     for table in [coarse, *corrections]:
+        assert table["entries"] == len(table["values"]), case
         assert table["size"] == len(table["values"]) * table["width"], case
         assert all(0 <= value < 1 << table["width"] for value in table["values"]), case
     assert total["size"] == sum(table["size"] for table in [coarse, *corrections]), case
 
+    comparison, (meaning, *recipe) = (part.splitlines() for part in listing.split("\n\n")[:2])
+    assert comparison[-1].split()[1:3] == [str(1 + len(corrections)), str(total["size"])], case
+    output_bits, formula, start, input_bits = re.fullmatch(MEANING, meaning).groups()
+    assert (formula, int(start)) == FUNCTIONS[function], case
+    assert (int(input_bits), int(output_bits)) == (n, m), case
+
+    output = follow(recipe, heading, coarse, corrections)
     lines = run(case + " --outputs").splitlines()
     assert len(lines) == 1 << n, case
     for i, line in enumerate(lines):
-        y = output(heading, coarse, corrections, i)
+        y = output(i)
         assert line == f"{i} {y}", (case, i)
-        assert is_within_one_unit(function, n, m, i, y), (case, i)
+        assert is_within_one_unit(formula, (int(start) << n) + i, n, m, y), (case, i)
 
 
 if __name__ == "__main__":
