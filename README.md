@@ -50,10 +50,12 @@ The input's top bits index the coarse table. The rest are cut into groups, each 
 ## What's proved and what's tested
 **Checked on every run.** Before anything is printed, the listing is read back from its text. Its sizes are checked against its entries, and its output at every input against an exact integer reference. If either failed, the program would panic and print no tables.
 
-**Proved.** For `recip`, `sqrt`, `rsqrt` and `cbrt`, that check can't be skipped or fooled: if a listing is made, its tables, as the program reads and adds them, are less than one unit from the true value at every input. For every function, the checked outputs are the ones that those tables give.
+**Proved.**
+- That check can't be skipped or fooled: if a listing is made, its tables, as the program reads and adds them, are less than one unit from the true value at every input. For `log2`, `exp2` and `sin`, the proof takes it as given that a 61-bit series is within 20 of its last place of the true value, and exact at the first input.
+- The checked outputs are the ones that those tables give, and no output that's within one unit is refused.
 
 **Only tested.**
-- The references for `log2`, `exp2` and `sin`. They come from 61-bit integer series, whose error was bounded by hand.
+- The series' error, which was bounded by hand.
 - That the listing's words are true. test/reproduce.py runs the printed recipe itself, with its four English phrases put into Python, and compares the outputs with its own values of the printed formula.
 - That the winner is the smallest passing design. The search is compared with one that fits every split, at up to 10 input bits.
 - That a design is always found. slow/every_width.sh asks for every function and pair of widths.

@@ -1,7 +1,7 @@
 // The last word on a design. It shares nothing with the search but the references.
 import ./design { Design }
 import ./listing
-import ./target { Target, is_within_one_unit }
+import ./target { Target, has_no_gaps, is_within_one_unit }
 
 // An input whose output is a unit or more from the true value.
 pub data WrongOutput { input: Int, output: Int }
@@ -33,11 +33,20 @@ pub fn checked_outputs(target: Target, design: Design) -> List<Int> {
     }
   }
 
+  // Only a wrong design is refused.
+  claim if fails {
+    any input in 0..1 << target.input_bits {
+      not is_within_one_unit(target, input, design.output(input))
+    }
+  }
+
   var outputs = List<Int>()
   for input in 0..target.input_count() {
     output = design.output(input)
     reference = target.reference(input)
     if output != reference.floor and output != reference.ceiling {
+      proof has_no_gaps(target, input, output, reference.floor - 1, reference.floor)
+      proof has_no_gaps(target, input, reference.ceiling, reference.ceiling + 1, output)
       fail WrongOutput { input, output }
     }
 

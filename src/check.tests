@@ -1,4 +1,5 @@
 import ./design { Split, Table }
+import ./target { Function }
 
 // The true values are 256, 204.8, 170.67 and 146.29.
 const recip = Target { function: :recip, input_bits: 2, output_bits: 8 }
@@ -39,6 +40,31 @@ test "an output that's exactly a unit away is refused" {
   expect checked_outputs(recip, full_table([each(255, 257), 204, 170, 146])) fails WrongOutput {
     input: 0,
     ..,
+  }
+}
+
+// For each function, the floors of its four true values in 256ths. Only the first is whole.
+table floors(function: Function) -> [Int; 4] {
+  :recip => [256, 204, 170, 146]
+  :sqrt  => [256, 286, 313, 338]
+  :rsqrt => [256, 228, 209, 193]
+  :cbrt  => [256, 275, 293, 308]
+  :log2  => [0, 82, 149, 206]
+  :exp2  => [256, 304, 362, 430]
+  :sin   => [0, 97, 181, 236]
+}
+
+test "every function's outputs are checked, at every input and on both sides" {
+  target = Target { ..recip, function: each(Function.all) }
+  input = each(0..4)
+  step = each(-1..3)
+  var outputs = floors(target.function)
+  outputs[input] += step
+  if step == 0 or (step == 1 and input > 0) {
+    expect checked_outputs(target, full_table(outputs)) == outputs[..]
+  } else {
+    expect checked_outputs(target, full_table(outputs)) fails WrongOutput { input: at, .. }
+      and at == input
   }
 }
 

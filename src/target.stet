@@ -47,27 +47,42 @@ pub fn Target.estimate(self, input: Int) -> F64 {
   value * F64(1 << @output_bits)
 }
 
-// Says that y - 1 < f(x) < y + 1, in output units, with both sides raised to the root's degree. It
-// says nothing of the functions that have no such form.
+// Says that y - 1 < f(x) < y + 1, in output units. For a root, both sides are raised to its degree.
+// For the functions that have no such form, it takes the series' bound on their error as given.
 pub spec fn is_within_one_unit(target: Target, input: Int, y: Int) -> Bool {
   d = 1 << target.input_bits
   x = d + input  // The real x is x / d.
   u = 1 << target.output_bits
   below = y - 1
   above = y + 1
+  t = input << (series.fraction_bits - target.input_bits)
   match target.function {
     :recip => below * x < u * d < above * x
     :sqrt => below >= 0 and below * below * d < u * u * x < above * above * d
     :rsqrt => below >= 0 and below * below * x < u * u * d < above * above * x
     :cbrt => below * below * below * d < u * u * u * x < above * above * above * d
-    :log2 | :exp2 | :sin => true
+    :log2 => surrounds(target, input, below, above, series.log2(t))
+    :exp2 => surrounds(target, input, below, above, series.exp2(t))
+    :sin => surrounds(target, input, below, above, series.sin(t))
   }
+}
+
+// Says that each true value that a series' value may stand for is strictly between two outputs.
+spec fn surrounds(target: Target, input: Int, below: Int, above: Int, value: Int) -> Bool {
+  unit = 1 << (series.fraction_bits - target.output_bits)
+  if input == 0 { return below * unit < value < above * unit }
+  below * unit <= value - series.max_error and value + series.max_error <= above * unit
 }
 
 pub fn Target.reference(self, input: Int) -> Reference {
   require 0 <= input < @input_count()
   claim is_within_one_unit(self, input, result.floor)
   claim is_within_one_unit(self, input, result.ceiling)
+  claim result.floor <= result.ceiling <= result.floor + 1
+
+  // A reference that was too strict would refuse good designs.
+  claim not is_within_one_unit(self, input, result.floor - 1)
+  claim not is_within_one_unit(self, input, result.ceiling + 1)
 
   x = i128(@input_count() + input)
   x_one = i128(@input_count())
@@ -84,6 +99,29 @@ pub fn Target.reference(self, input: Int) -> Reference {
     :exp2 => @round_series(input, series.exp2(t))
     :sin => @round_series(input, series.sin(t))
   }
+}
+
+// The outputs that are within one unit have no gaps between them.
+pub proof fn has_no_gaps(target: Target, input: Int, low: Int, middle: Int, high: Int) {
+  require 0 <= input < 1 << target.input_bits
+  claim if is_within_one_unit(target, input, low) and is_within_one_unit(target, input, high) {
+    if low <= middle <= high { is_within_one_unit(target, input, middle) }
+  }
+
+  d = 1 << target.input_bits
+  powers_keep_order(middle - 1, high - 1, d)
+  powers_keep_order(middle - 1, high - 1, d + input)
+  powers_keep_order(low + 1, middle + 1, d)
+  powers_keep_order(low + 1, middle + 1, d + input)
+}
+
+proof fn powers_keep_order(a: Int, b: Int, scale: Int) {
+  require scale > 0
+  claim if 0 <= a <= b { a * a * scale <= b * b * scale }
+  claim if a <= b { a * a * a * scale <= b * b * b * scale }
+
+  prove if 0 <= a <= b { a * a <= b * b }
+  prove if a <= b { a * a * a <= b * b * b }
 }
 
 // The roots and reciprocals are all over 1/2, so they're at least one unit.
