@@ -40,7 +40,7 @@ INPUT_BITS is from 1 to 20, and OUTPUT_BITS from 1 to 32. The output counts unit
 - `--word BITS` rounds each entry's width up to a multiple of BITS before the splits are compared. Use 8 if you'll store entries in whole bytes. The default counts packed bits.
 - `--outputs` prints each input and its checked output in place of the tables, to test your controller's code against.
 
-It exits with 2 for a wrong command line, and 1 if the output can't be written.
+It exits with 2 for a wrong command line, and 1 if the output can't be written, or 141 if that's because a pipe was closed.
 
 At 20 input bits, a run with four tables takes under a second on four cores, and up to 170 MB. Each further table takes several times as long: some seconds for six, and minutes for eight or more.
 
@@ -53,10 +53,12 @@ The input's top bits index the coarse table. The rest are cut into groups, each 
 **Proved.**
 - That check can't be skipped or fooled: if a listing is made, its tables, as the program reads and adds them, are less than one unit from the true value at every input. For `log2`, `exp2` and `sin`, the proof takes it as given that a 61-bit series is within 20 of its last place of the true value, and exact at the first input.
 - The checked outputs are the ones that those tables give, and no output that's within one unit is refused.
+- Each of those tables has an entry for each value of the bits that index it, and each entry fits in the printed width. This too is by way of the check.
+- A run that exits with 0 has printed all of that listing and nothing else, for the function and widths that it read from the command line. With `--outputs`, it has printed each input and its checked output, in order.
 
 **Only tested.**
 - The series' error, which was bounded by hand.
 - That the listing's words are true. test/reproduce.py runs the printed recipe itself, with its four English phrases put into Python, and compares the outputs with its own values of the printed formula.
 - That the winner is the smallest passing design. The search is compared with one that fits every split, at up to 10 input bits.
 - That a design is always found. slow/every_width.sh asks for every function and pair of widths.
-- The code that reads the command line and writes the output.
+- Reading the command line, and the exit codes.

@@ -59,6 +59,20 @@ pub fn Table.size(self) -> Int { @entries.size * @width }
 // The memory of all the tables, in bits.
 pub fn Design.size(self) -> Int { @coarse.size() + @corrections.sum(each => each.size()) }
 
+// Says that the table has that many entries, and that each fits in its width.
+pub spec fn Table.holds(self, entry_count: Int) -> Bool {
+  @entries.size == entry_count
+    and @width >= 1
+    and every entry in @entries { 0 <= entry < 1 << @width }
+}
+
+// Says that each table has an entry for each value of the bits that index it, and no more.
+pub spec fn Design.has_true_sizes(self) -> Bool {
+  @coarse.holds(1 << @split.coarse_bits) and every index, group in @split.groups {
+    @corrections[index].holds(1 << (group.row_bits + group.bits - 1))
+  }
+}
+
 // Does what the controller will do, with only lookups, additions and operations on bits.
 pub fn Design.output(self, input: Int) -> Int {
   var correction = 0

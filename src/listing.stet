@@ -54,6 +54,8 @@ fn add_table(edit out: Text, values: Table) {
 
 // Reads what `text` wrote. It fails if a size is misstated, or an entry doesn't fit its width.
 pub fn read(listing: Str) -> (Target, Design) {
+  claim if succeeds { result.1.has_true_sizes() }
+
   var scanner = scan.new(listing, Comments { line: "#" })
   target = read_target(edit scanner)
   guard_bits = GuardBits.of(read_field(edit scanner, "guard_bits")) else fail out_of_range(scanner)
@@ -97,6 +99,8 @@ fn read_group(edit scanner: Scanner, split: Split) -> Group {
 }
 
 fn read_table(edit scanner: Scanner, entry_count: Size) -> Table {
+  claim if succeeds { result.holds(entry_count) }
+
   expect_field(edit scanner, "entries", entry_count)
   width = read_field(edit scanner, "width")
   if width is not 1..=64 { fail out_of_range(scanner) }

@@ -25,7 +25,16 @@ Options is cli.Cli {
   word as "-w --word BITS"
 }
 
+// A line for each input, in order, which has the input and then its output.
+spec fn output_lines(outputs: [Int]) -> [u8] {
+  last = outputs.last() else return []
+  input = outputs.size - 1
+  output_lines(outputs[..input]) + signed_decimal(input) + " " + signed_decimal(last) + "\n"
+}
+
 fn outputs_text(outputs: [Int]) -> Text {
+  claim result == output_lines(outputs)
+
   var out = ""
   for input, output in outputs { out.add("{input} {output}\n") }
   out
@@ -40,6 +49,16 @@ fn report(target: Target, options: Options) -> Text {
     }
   }
 
+  // Each of those tables has the right number of entries, and they fit in its printed width.
+  claim if not options.outputs { listing.read(result).1.has_true_sizes() }
+
+  // With --outputs, the lines have the outputs that passed the check.
+  claim if options.outputs {
+    any check.checked_listing(checked, _) returned outputs {
+      checked == target and result == output_lines(outputs)
+    }
+  }
+
   finalists = search.finalists(target, options.tables, options.word)
   winner = finalists.last() else panic("a single table always fits")
   text = "{comparison.text(finalists)}\n{listing.text(target, winner)}"
@@ -51,6 +70,19 @@ fn report(target: Target, options: Options) -> Text {
 }
 
 fn main() -> u8 {
+  // A report is made only for the function and widths that were asked for.
+  claim before report(target, options) {
+    any cli.read<Options>(_, _, _, _, _) returned asked { asked == options }
+      and target.function == options.function
+      and target.input_bits == options.input_bits
+      and target.output_bits == options.output_bits
+  }
+
+  // Apart from --help, a run that ends well has printed that report, and nothing else.
+  claim if result == 0 and cli.read<Options> never failed {
+    any report(_, _) returned text { io.printed() == text.bytes }
+  }
+
   options = cli.read<Options>("smalltables") catch e { return cli.report(e) }
   target = Target {
     function: options.function,
