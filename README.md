@@ -57,7 +57,7 @@ The input's top bits index the coarse table. The rest are cut into groups, each 
 - A run that exits with 0 has printed all of that listing and nothing else, for the function and widths that it read from the command line. With `--outputs`, it has printed each input and its checked output, in order.
 
 **Only tested.**
-- The series' error, which was bounded by hand.
+- That the series are that close. Each is compared, at all 2^20 inputs, with a 128-bit value that is worked out another way.
 - That the listing's words are true. test/reproduce.py runs the printed recipe itself, with its four English phrases put into Python, and compares the outputs with its own values of the printed formula.
 - That the winner is the smallest passing design. The search is compared with one that fits every split, at up to 10 input bits.
 - That a design is always found. slow/every_width.sh asks for every function and pair of widths.
