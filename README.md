@@ -59,6 +59,6 @@ The input's top bits index the coarse table. The rest are cut into groups, each 
 **Only tested.**
 - That the series are that close. Each is compared, at all 2^20 inputs, with a 128-bit value that is worked out another way.
 - That the listing's words are true. test/reproduce.py runs the printed recipe itself, with its four English phrases put into Python, and compares the outputs with its own values of the printed formula.
-- That the winner is the smallest passing design. The search is compared with one that fits every split, at up to 10 input bits.
+- That the winner is the smallest passing design. The search is compared with one that fits every split, at up to 10 input bits. For wider inputs, test/smallest.sh compares the sizes with recorded ones.
 - That a design is always found. slow/every_width.sh asks for every function and pair of widths.
 - Reading the command line, and the exit codes.
