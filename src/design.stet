@@ -57,7 +57,21 @@ pub fn Split.ignored_bits(self) -> Int { @groups.last()?.shift else @cell_bits()
 pub fn Table.size(self) -> Int { @entries.size * @width }
 
 // The memory of all the tables, in bits.
-pub fn Design.size(self) -> Int { @coarse.size() + @corrections.sum(each => each.size()) }
+pub fn Design.size(self) -> Int {
+  claim result == @exact_size()
+
+  @coarse.size() + @corrections.sum(each => each.size())
+}
+
+pub spec fn Design.exact_size(self) -> Int { @size_with(@corrections.size) }
+
+// The memory of the coarse table and the first `count` correction tables.
+pub spec fn Design.size_with(self, count: Int) -> Int {
+  require 0 <= count <= @corrections.size
+
+  @coarse.entries.size * @coarse.width
+    + @corrections[..count].sum(each => each.entries.size * each.width)
+}
 
 // Says that the table has that many entries, and that each fits in its width.
 pub spec fn Table.holds(self, entry_count: Int) -> Bool {
@@ -73,10 +87,38 @@ pub spec fn Design.has_true_sizes(self) -> Bool {
   }
 }
 
+// The listing's recipe, in arithmetic that can't overflow.
+pub spec fn Design.exact_output(self, input: Int) -> Int {
+  base =
+    @offset + (@coarse.entries.get(input >> max(@split.input_bits - @split.coarse_bits, 0)) else 0)
+  (base + @corrections_at(input, @corrections.size)) >> @split.guard_bits
+}
+
+// What the first `count` correction tables add to the sum.
+pub spec fn Design.corrections_at(self, input: Int, count: Int) -> Int {
+  if count <= 0 or count > @corrections.size { return 0 }
+  group = @split.groups[count - 1]
+  entries = @corrections[count - 1].entries
+  half = 1 << (group.bits - 1)
+  row = (input >> max(@split.input_bits - group.row_bits, 0)) << (group.bits - 1)
+  column = (input >> group.shift) & (half + half - 1)
+  t = if column >= half {
+    entries.get(row + column - half) else 0
+  } else {
+    -(entries.get(row + half - 1 - column) else 0) - 1
+  }
+
+  @corrections_at(input, count - 1) + if @subtracts { -t } else { t }
+}
+
 // Does what the controller will do, with only lookups, additions and operations on bits.
 pub fn Design.output(self, input: Int) -> Int {
+  claim result == @exact_output(input)
+
   var correction = 0
   for index, group in @split.groups {
+    invariant @corrections_at(input, index) == if @subtracts { -correction } else { correction }
+
     entries = @corrections[index].entries
     half = group.row_length()
     row = (input >> (@split.input_bits - group.row_bits)) << (group.bits - 1)
