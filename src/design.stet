@@ -53,6 +53,19 @@ pub fn Split.cell_bits(self) -> Int { @input_bits - @coarse_bits }
 // The number of low bits that no table looks at.
 pub fn Split.ignored_bits(self) -> Int { @groups.last()?.shift else @cell_bits() }
 
+// The number of bits below the coarse ones and the first `count` groups.
+pub spec fn Split.bits_below(self, count: Int) -> Int {
+  if 0 < count <= @groups.size { @groups[count - 1].shift } else { @input_bits - @coarse_bits }
+}
+
+// Says that the groups follow the coarse bits with no gaps, and take their rows from those bits.
+pub spec fn Split.is_valid(self) -> Bool {
+  @coarse_bits <= @input_bits and every index, group in @groups {
+    group.shift + group.bits == @bits_below(index) <= @bits_below(0)
+      and group.row_bits <= @coarse_bits
+  }
+}
+
 // The table's memory, in bits.
 pub fn Table.size(self) -> Int { @entries.size * @width }
 

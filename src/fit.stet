@@ -7,6 +7,8 @@ import parallel
 import ./design { Design, Group, GuardBits, Split, Table, WordBits }
 import ./target { Reference, Target }
 
+part proofs/fit
+
 // The function at every input, worked out once for all the splits.
 pub type Samples {
   pub readonly target: Target,
@@ -14,6 +16,7 @@ pub type Samples {
   references: List<Reference>,
   estimates: List<F64>,
 }
+  claim @references.size == 1 << @target.input_bits
 
 // The values that a coarse entry may have, with both ends included.
 data Range { low: Int, high: Int }
@@ -27,34 +30,118 @@ pub fn Samples.new(target: Target, word_bits: WordBits = 1) -> Samples {
   }
 }
 
+// Says that a design is of the kind that the search tries. It may have any split, any offset, any
+// coarse entries and any widths that hold its entries, but its corrections come from the slope.
+pub spec fn Samples.is_tried(self, design: Design) -> Bool {
+  split = design.split
+  split.input_bits == @target.input_bits
+    and split.is_valid()
+    and design.coarse.holds(1 << split.coarse_bits)
+    and design.coarse.width % @word_bits == 0
+    and design.subtracts == @target.function.is_falling
+    and every index, group in split.groups {
+      @is_table_for(group, split.guard_bits, design.corrections[index])
+    }
+}
+
+spec fn Samples.is_table_for(self, group: Group, guard_bits: GuardBits, values: Table) -> Bool {
+  values.holds(1 << (group.row_bits + group.bits - 1))
+    and values.width % @word_bits == 0
+    and @follows_slope(group, guard_bits, values.entries)
+}
+
+spec fn Samples.follows_slope(self, group: Group, guard_bits: GuardBits, entries: [Int]) -> Bool {
+  every at, entry in entries {
+    entry == @slope_entry(group, guard_bits, at >> (group.bits - 1), at % (1 << (group.bits - 1)))
+  }
+}
+
+spec fn Samples.slope_entry(
+  self,
+  group: Group,
+  guard_bits: GuardBits,
+  row: Int,
+  column: Int,
+) -> Int {
+  opaque
+  if not (0 <= row < 1 << 20 and 0 <= column < 1 << 20) { return 0 }
+  if @slope(group, guard_bits, row) returns slope {
+    if correction_entry(slope, column) returns entry { return entry }
+  }
+
+  0
+}
+
+// A rival is a design of that kind that passes. The winner has to be as small as every one.
+pub spec fn Samples.is_rival(self, design: Design) -> Bool {
+  @is_tried(design) and every input, reference in @references {
+    reference.floor <= design.exact_output(input) <= reference.ceiling
+  }
+}
+
 // Returns none if no coarse table puts every output within one unit.
 pub fn Samples.fit(self, split: Split) -> Design? {
+  proved require split.is_valid() and split.input_bits == @target.input_bits
+  claim if result is some(design) { design.split == split }
+
+  // If there's a rival with this split, the result is a design that's no larger.
+  claim every rival: Design {
+    if @is_rival(rival) and rival.split == split {
+      result is some(design) and design.exact_size() <= rival.exact_size()
+    }
+  }
+
   ranges = try @coarse_ranges(split)
 
   // No entry has to be below the lowest upper end, or above the highest lower end.
   var offset = Int.max_value(), top = Int.min_value()
   for range in ranges {
+    invariant every rival: Design {
+      if @is_rival(rival) and rival.split == split {
+        rival.offset <= offset and top < rival.offset + (1 << rival.coarse.width)
+      }
+    }
+
     offset = min(offset, range.high)
     top = max(top, range.low)
   }
 
   span = max(top - offset, 0)
   largest = (1 << span.bit_width()) - 1
+  prove every rival: Design {
+    if @is_rival(rival) and rival.split == split { largest < 1 << rival.coarse.width }
+  }
 
   // The middle of a range gives the least error, so an entry is as near to it as the span allows.
   entries = ranges.map(range => (((range.low + range.high) >> 1) - offset).clamp(0, largest))
-  Design {
+  design = Design {
     split,
     offset,
     subtracts: @target.function.is_falling,
     coarse: Table { width: @width_for(largest), entries },
     corrections: split.groups.map(group => @correction_table(group, split.guard_bits)),
   }
+
+  prove every rival: Design {
+    if @is_rival(rival) and rival.split == split { design.exact_size() <= rival.exact_size() }
+  } by {
+    prove design.coarse.width <= rival.coarse.width
+    prove every index, made in design.corrections {
+      made.entries.size == rival.corrections[index].entries.size
+        and made.width <= rival.corrections[index].width
+    }
+
+    narrower_is_smaller(design, rival, split.groups.size)
+  }
+
+  design
 }
 
 // Returns false if neither this split nor any that adds groups to it can fit. It's much quicker
 // than `fit`, as it tries only the two end cells, in one of which the function bends the most.
 pub fn Samples.may_fit(self, split: Split, edit scratch: List<Int>) -> Bool {
+  proved require split.is_valid()
+
   // Further groups would add the same amount to all the inputs whose ignored bits are zero.
   @end_cells(split).all(cell => @coarse_range(split, cell, 1, edit scratch) is not none)
 }
@@ -92,14 +179,32 @@ fn Samples.end_cells(self, split: Split) -> [Int; 2] {
 }
 
 fn Samples.width_for(self, largest_entry: Int) -> Int {
+  claim every width: Int {
+    if width >= 1 and width % @word_bits == 0 and largest_entry < 1 << width { result <= width }
+  }
+
   max(largest_entry.bit_width(), 1).round_up(@word_bits)
 }
 
 fn Samples.correction_table(self, group: Group, guard_bits: GuardBits) -> Table {
+  claim result.entries.size == 1 << (group.row_bits + group.bits - 1)
+  claim @follows_slope(group, guard_bits, result.entries)
+  claim every other: Table {
+    if @is_table_for(group, guard_bits, other) { result.width <= other.width }
+  }
+
   var entries = List<Int>()
   for row in 0..1 << group.row_bits {
+    invariant entries.size == row << (group.bits - 1) and @follows_slope(group, guard_bits, entries)
+
     slope = @slope(group, guard_bits, row)
-    for column in 0..group.row_length() { entries.push(correction_entry(slope, column)) }
+    for column in 0..group.row_length() {
+      invariant entries.size == (row << (group.bits - 1)) + column
+      invariant @follows_slope(group, guard_bits, entries)
+
+      proof entry_is_at(row, column, group.row_bits, group.bits - 1)
+      entries.push(correction_entry(slope, column))
+    }
   }
 
   Table { width: @width_for(entries.max() else panic("a table has a row")), entries }
@@ -126,11 +231,37 @@ fn correction_entry(slope: F64, column: Int) -> Int {
 // Returns each cell's range. It starts where the function bends most, since a split that's going to
 // fail usually fails there.
 fn Samples.coarse_ranges(self, split: Split) -> List<Range>? {
+  proved require split.is_valid() and split.input_bits == @target.input_bits
+  claim if result is some(ranges) { ranges.size == 1 << split.coarse_bits }
+  claim every rival: Design {
+    if @is_rival(rival) and rival.split == split {
+      result is some(ranges)
+        and every cell, range in ranges { range.low <= base_of(rival, cell) <= range.high }
+    }
+  }
+
   is_backward = @target.function.bends_most_at_end
   count = 1 << split.coarse_bits
   var ranges = List<Range>(), scratch = List<Int>()
   for step in 0..count {
+    invariant ranges.size == step
+    invariant every rival: Design {
+      if @is_rival(rival) and rival.split == split {
+        every at, range in ranges {
+          range.low <= base_of(rival, if is_backward { count - 1 - at } else { at }) <= range.high
+        }
+      }
+    }
+
     cell = if is_backward { count - 1 - step } else { step }
+    prove every rival: Design {
+      if @is_rival(rival) and rival.split == split {
+        @suits(split, cell, 1 << split.ignored_bits(), Base { value: base_of(rival, cell) })
+      }
+    } by {
+      base_suits(self, rival, cell)
+    }
+
     ranges.push(try @coarse_range(split, cell, 1 << split.ignored_bits(), edit scratch))
   }
 
@@ -147,10 +278,26 @@ fn Samples.coarse_range(
   run: Int,
   edit scratch: List<Int>,
 ) -> Range? {
+  proved require split.is_valid() and 0 <= cell < 1 << split.coarse_bits
+  claim every base: Base {
+    if @suits(split, cell, run, base) {
+      result is some(range) and range.low <= base.value <= range.high
+    }
+  }
+
   @add_up_corrections(split, cell, edit scratch)
   ignored_bits = split.ignored_bits()
   var low = Int.min_value(), high = Int.max_value()
   for index, correction in scratch {
+    invariant if index == 0 { low == Int.min_value() and high == Int.max_value() }
+    invariant every base: Base {
+      if index > 0 and @suits(split, cell, run, base) { low <= base.value <= high }
+    }
+
+    prove every base: Base {
+      if @suits(split, cell, run, base) { @suits_run(split, cell, run, base.value, index) }
+    }
+
     // A run shares one output. The function is monotonic, so that output suits the whole run if it
     // suits the first input and the last.
     start = (cell << split.cell_bits()) + (index << ignored_bits)
@@ -166,10 +313,17 @@ fn Samples.coarse_range(
 
 // Sets `sums` to what the corrections add to the coarse entry, for each value of the groups' bits.
 fn Samples.add_up_corrections(self, split: Split, cell: Int, edit sums: List<Int>) {
+  proved require split.is_valid() and 0 <= cell < 1 << split.coarse_bits
+  claim sums.size == 1 << (split.bits_below(0) - split.bits_below(split.groups.size))
+  claim every index, sum in sums { sum == @total(split, split.groups.size, cell, index) }
+
   sign = if @target.function.is_falling { -1 } else { 1 }
   sums.clear()
   sums.push(0)
-  for group in split.groups {
+  for done, group in split.groups {
+    invariant sums.size == 1 << (split.bits_below(0) - split.bits_below(done))
+    invariant every index, sum in sums { sum == @total(split, done, cell, index) }
+
     slope = @slope(group, split.guard_bits, cell >> (split.coarse_bits - group.row_bits))
     half = group.row_length()
     count = sums.size
@@ -177,10 +331,36 @@ fn Samples.add_up_corrections(self, split: Split, cell: Int, edit sums: List<Int
 
     // Going backward, each sum is read before its place is reused.
     for index in reverse 0..count {
+      invariant sums.size == count << group.bits
+      invariant every at in 0..index { sums[at] == @total(split, done, cell, at) }
+      invariant every at in index << group.bits..sums.size {
+        sums[at] == @total(split, done + 1, cell, at)
+      }
+
       sum = sums[index]
       middle = (index << group.bits) + half
       for column in 0..half {
+        invariant sums.size == count << group.bits
+        invariant every at in 0..index { sums[at] == @total(split, done, cell, at) }
+        invariant every at in middle - column..middle + column {
+          sums[at] == @total(split, done + 1, cell, at)
+        }
+
+        invariant every at in middle + half..sums.size {
+          sums[at] == @total(split, done + 1, cell, at)
+        }
+
         entry = correction_entry(slope, column)
+        proof entry_is_at(index, half + column, 20, group.bits)
+        proof entry_is_at(index, half - 1 - column, 20, group.bits)
+        prove entry == @slope_entry(
+          group,
+          split.guard_bits,
+          cell >> (split.coarse_bits - group.row_bits),
+          column,
+        )
+        prove sum + sign * entry == @total(split, done + 1, cell, middle + column)
+        prove sum + sign * ~entry == @total(split, done + 1, cell, middle - 1 - column)
         sums[middle + column] = sum + sign * entry
         sums[middle - 1 - column] = sum + sign * ~entry
       }

@@ -64,6 +64,9 @@ test "a split fits exactly when some coarse table passes the check" (
   expect (fitted is not none) == has_coarse_table(samples, split)
   if fitted is some(design) {
     _ = check.checked_outputs(target, design)
+
+    // The claims about rivals would say nothing if a real design didn't count as one.
+    claim samples.is_rival(design)
     for part in [design.coarse] + design.corrections {
       expect part.entries.all(entry => 0 <= entry < 1 << part.width)
     }

@@ -56,6 +56,9 @@ type Search {
 // Tries each way to add the missing groups to `split`, whose tables take at least `least_size`
 // bits.
 fn Search.try_extensions(edit self, edit split: Split, least_size: Int) {
+  proved require split.is_valid() and split.input_bits == @samples.target.input_bits
+  claim split == old split and identical(@samples, old @samples)
+
   if least_size >= @budget or not @samples.may_fit(split, edit @scratch) { return }
   if split.groups.size == @group_count {
     if @samples.fit(split) is some(design) and design.size() < @budget {
