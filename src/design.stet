@@ -66,6 +66,14 @@ pub spec fn Split.is_valid(self) -> Bool {
   }
 }
 
+// Says that this split is `other`, or adds groups to it.
+pub spec fn Split.starts_with(self, other: Split) -> Bool {
+  @input_bits == other.input_bits
+    and @coarse_bits == other.coarse_bits
+    and @guard_bits == other.guard_bits
+    and other.groups.is_prefix_of(@groups)
+}
+
 // The table's memory, in bits.
 pub fn Table.size(self) -> Int { @entries.size * @width }
 

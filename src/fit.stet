@@ -141,23 +141,57 @@ pub fn Samples.fit(self, split: Split) -> Design? {
 // than `fit`, as it tries only the two end cells, in one of which the function bends the most.
 pub fn Samples.may_fit(self, split: Split, edit scratch: List<Int>) -> Bool {
   proved require split.is_valid()
+  claim every rival: Design {
+    if @is_rival(rival) and rival.split.starts_with(split) { result }
+  }
 
   // Further groups would add the same amount to all the inputs whose ignored bits are zero.
-  @end_cells(split).all(cell => @coarse_range(split, cell, 1, edit scratch) is not none)
+  for cell in @end_cells(split) {
+    prove every rival: Design {
+      if @is_rival(rival) and rival.split.starts_with(split) {
+        @suits(split, cell, 1, @base_after(rival, split.groups.size, cell))
+      }
+    } by {
+      base_suits_start(self, rival, split, cell)
+    }
+
+    if @coarse_range(split, cell, 1, edit scratch) is none { return false }
+  }
+
+  true
 }
 
 // Returns a size that the coarse table can't be under, whatever the split's groups are.
 pub fn Samples.least_coarse_size(self, split: Split) -> Int {
+  claim every rival: Design {
+    if @is_rival(rival) and rival.split.starts_with(split) { result <= rival.size_with(0) }
+  }
+
   [one_end, other_end] = @end_cells(split)
   a = @doubled_range(split, one_end)
   b = @doubled_range(split, other_end)
   span = max(a.low - b.high, b.low - a.high) / 2
+  prove every rival: Design {
+    if @is_rival(rival) and rival.split.starts_with(split) { span < 1 << rival.coarse.width }
+  }
+
   @width_for(max(span, 0)) << split.coarse_bits
 }
 
 // A cell's first and last inputs have mirrored corrections, which add up to the same in every cell.
 // So the outputs at those two bound twice the cell's entry, plus that constant.
 fn Samples.doubled_range(self, split: Split, cell: Int) -> Range {
+  proved require 0 <= cell < 1 << split.coarse_bits
+  claim every rival: Design {
+    if @is_rival(rival) and rival.split.starts_with(split) {
+      result.low <= @doubled_base(rival, cell) <= result.high
+    }
+  } by {
+    sum_is_allowed(self, rival, cell, 0)
+    sum_is_allowed(self, rival, cell, (1 << split.bits_below(0)) - 1)
+    ends_mirror(self, rival.split, rival.split.groups.size, cell)
+  }
+
   first = @references[cell << split.cell_bits()]
   last = @references[((cell + 1) << split.cell_bits()) - 1]
   Range {
@@ -168,8 +202,26 @@ fn Samples.doubled_range(self, split: Split, cell: Int) -> Range {
 
 // Returns a size that the group's table can't be under, from the last entries of its end rows.
 pub fn Samples.least_correction_size(self, group: Group, guard_bits: GuardBits) -> Int {
+  claim every values: Table {
+    if @is_table_for(group, guard_bits, values) { result <= values.entries.size * values.width }
+  }
+
   slope = max(@slope(group, guard_bits, 0), @slope(group, guard_bits, (1 << group.row_bits) - 1))
-  @width_for(correction_entry(slope, group.row_length() - 1)) * group.entry_count()
+  entry = correction_entry(slope, group.row_length() - 1)
+  spec column = group.row_length() - 1
+  spec last_row = (1 << group.row_bits) - 1
+  prove entry == @slope_entry(group, guard_bits, 0, column)
+    or entry == @slope_entry(group, guard_bits, last_row, column)
+  proof entry_is_at(0, column, group.row_bits, group.bits - 1)
+  proof entry_is_at(last_row, column, group.row_bits, group.bits - 1)
+  prove every values: Table {
+    if @is_table_for(group, guard_bits, values) {
+      entry == values.entries[column]
+        or entry == values.entries[(last_row << (group.bits - 1)) + column]
+    }
+  }
+
+  @width_for(entry) * group.entry_count()
 }
 
 // The one where the function bends most comes first.

@@ -157,3 +157,107 @@ proof fn narrower_is_smaller(design: Design, other: Design, count: Int) {
 
   if count > 0 { narrower_is_smaller(design, other, count - 1) }
 }
+
+// The groups that follow the first `kept` add the same amount wherever their bits are zero.
+proof fn later_groups_add_the_same(
+  samples: Samples,
+  split: Split,
+  kept: Int,
+  count: Int,
+  cell: Int,
+  index: Int,
+) {
+  require split.is_valid(), 0 <= kept <= count <= split.groups.size
+  require 0 <= index < 1 << (split.bits_below(0) - split.bits_below(kept))
+
+  spec position = index << split.bits_below(kept)
+  claim split.bits_below(count) <= split.bits_below(kept)
+  claim samples.total(split, count, cell, position >> split.bits_below(count))
+      - samples.total(split, kept, cell, index)
+    == samples.total(split, count, cell, 0) - samples.total(split, kept, cell, 0)
+
+  entry_is_at(index, 0, split.bits_below(0) - split.bits_below(kept), split.bits_below(kept))
+  if count == kept { return }
+  later_groups_add_the_same(samples, split, kept, count - 1, cell, index)
+  group = split.groups[count - 1]
+  shifts_add(position, group.shift, group.bits)
+  low_bits_are_zero(index, split.bits_below(kept), group.shift, group.bits)
+}
+
+proof fn low_bits_are_zero(n: Int, zeros: Int, shift: Int, bits: Int) {
+  require 0 <= n < 1 << 20, 0 <= shift, 0 <= bits, shift + bits <= zeros <= 20
+  claim ((n << zeros) >> shift) % (1 << bits) == 0
+}
+
+proof fn same_start(
+  samples: Samples,
+  split: Split,
+  longer: Split,
+  count: Int,
+  cell: Int,
+  index: Int,
+) {
+  require longer.starts_with(split), 0 <= count <= split.groups.size
+  claim samples.total(longer, count, cell, index) == samples.total(split, count, cell, index)
+
+  if count > 0 {
+    same_start(samples, split, longer, count - 1, cell, index >> split.groups[count - 1].bits)
+  }
+}
+
+// The base that a rival would have if it stopped at that many groups.
+spec fn Samples.base_after(self, rival: Design, count: Int, cell: Int) -> Base {
+  Base {
+    value: base_of(rival, cell)
+      + @total(rival.split, rival.split.groups.size, cell, 0)
+      - @total(rival.split, count, cell, 0),
+  }
+}
+
+// That base suits the inputs whose other bits are zero, which are all that `may_fit` tries.
+proof fn base_suits_start(samples: Samples, rival: Design, split: Split, cell: Int) {
+  require samples.is_rival(rival), split.is_valid(), rival.split.starts_with(split)
+  require 0 <= cell < 1 << split.coarse_bits
+
+  spec kept = split.groups.size
+  spec base = samples.base_after(rival, kept, cell)
+  claim samples.suits(split, cell, 1, base)
+
+  ignored_bits = split.bits_below(kept)
+  index_bits = split.bits_below(0) - ignored_bits
+  prove every index in 0..1 << index_bits {
+    samples.suits_run(split, cell, 1, base.value, index)
+  } by {
+    entry_is_at(index, 0, index_bits, ignored_bits)
+    sum_is_allowed(samples, rival, cell, index << ignored_bits)
+    later_groups_add_the_same(samples, rival.split, kept, rival.split.groups.size, cell, index)
+    same_start(samples, split, rival.split, kept, cell, index)
+  }
+}
+
+// At a cell's first and last inputs, each group's entries are t and ~t, which add up to -1.
+proof fn ends_mirror(samples: Samples, split: Split, count: Int, cell: Int) {
+  require split.is_valid(), 0 <= count <= split.groups.size
+
+  spec last = (1 << split.bits_below(0)) - 1
+  claim samples.total(split, count, cell, 0)
+      + samples.total(split, count, cell, last >> split.bits_below(count))
+    == if samples.target.function.is_falling { count } else { -count }
+
+  if count == 0 { return }
+  ends_mirror(samples, split, count - 1, cell)
+  group = split.groups[count - 1]
+  shifts_add(last, group.shift, group.bits)
+  bits_are_ones(split.bits_below(0), group.shift, group.bits)
+}
+
+proof fn bits_are_ones(ones: Int, shift: Int, bits: Int) {
+  require 0 <= shift, 0 <= bits, shift + bits <= ones <= 20
+  claim (((1 << ones) - 1) >> shift) % (1 << bits) == (1 << bits) - 1
+}
+
+// What a rival's sums at the two ends of a cell add up to.
+spec fn Samples.doubled_base(self, rival: Design, cell: Int) -> Int {
+  count = rival.split.groups.size
+  2 * base_of(rival, cell) + if @target.function.is_falling { count } else { -count }
+}
