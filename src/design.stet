@@ -10,7 +10,7 @@
 //
 // A correction is measured from the middle of its group's range, so its two halves mirror each
 // other, and only the upper one is stored.
-import ./target { InputBits, max_input_bits }
+import ./target { InputBits, Target, is_within_one_unit, max_input_bits }
 
 // More would cut the error of rounding an entry by less than a 256th of a unit.
 pub const max_guard_bits = 7
@@ -105,6 +105,12 @@ pub spec fn Table.holds(self, entry_count: Int) -> Bool {
 pub spec fn Design.has_true_sizes(self) -> Bool {
   @coarse.holds(1 << @split.coarse_bits) and every index, group in @split.groups {
     @corrections[index].holds(1 << (group.row_bits + group.bits - 1))
+  }
+}
+
+pub spec fn Design.is_right_for(self, target: Target) -> Bool {
+  every input in 0..1 << target.input_bits {
+    is_within_one_unit(target, input, @exact_output(input))
   }
 }
 

@@ -5,7 +5,7 @@
 // exact, so it accepts smaller splits than a bound on the error would.
 import parallel
 import ./design { Design, Group, GuardBits, Split, Table, WordBits }
-import ./target { Reference, Target }
+import ./target { Reference, Target, has_no_gaps, is_within_one_unit }
 
 part proofs/fit
 
@@ -22,12 +22,36 @@ pub type Samples {
 data Range { low: Int, high: Int }
 
 pub fn Samples.new(target: Target, word_bits: WordBits = 1) -> Samples {
-  Samples {
+  claim result.target == target and result.word_bits == word_bits
+  claim every design: Design {
+    if result.is_tried(design) and design.is_right_for(target) { result.is_rival(design) }
+  }
+
+  samples = Samples {
     target,
     word_bits,
     references: parallel.filled_by(target.input_count(), input => target.reference(input)),
     estimates: parallel.filled_by(target.input_count(), input => target.estimate(input)),
   }
+
+  prove every design: Design {
+    if samples.is_tried(design) and design.is_right_for(target) { samples.is_rival(design) }
+  } by {
+    prove every input, reference in samples.references {
+      reference.floor <= design.exact_output(input) <= reference.ceiling
+    } by {
+      has_no_gaps(target, input, design.exact_output(input), reference.floor - 1, reference.floor)
+      has_no_gaps(
+        target,
+        input,
+        reference.ceiling,
+        reference.ceiling + 1,
+        design.exact_output(input),
+      )
+    }
+  }
+
+  samples
 }
 
 // Says that a design is of the kind that the search tries. It may have any split, any offset, any

@@ -2,7 +2,8 @@ import cli
 import io
 import ./check
 import ./comparison
-import ./design { WordBits }
+import ./design { Design, WordBits }
+import ./fit { Samples }
 import ./listing
 import ./search { TableCount }
 import ./target { Function, InputBits, OutputBits, Target, is_within_one_unit }
@@ -56,6 +57,18 @@ fn report(target: Target, options: Options) -> Text {
   claim if options.outputs {
     any check.checked_listing(checked, _) returned outputs {
       checked == target and result == output_lines(outputs)
+    }
+  }
+
+  // No design that could have been chosen, and is right on every input, is smaller than the one
+  // that's listed.
+  claim before listing.text(_, listed) {
+    listed.corrections.size < options.tables and every rival: Design {
+      if Samples(target, options.word).is_tried(rival)
+          and rival.corrections.size < options.tables
+          and rival.is_right_for(target) {
+        listed.exact_size() <= rival.exact_size()
+      }
     }
   }
 
