@@ -45,7 +45,10 @@ pub fn checked_outputs(target: Target, design: Design) -> List<Int> {
     output = design.output(input)
     reference = target.reference(input)
     if output != reference.floor and output != reference.ceiling {
+      // If it were right, the wrong output just below the reference would be right too.
       proof has_no_gaps(target, input, output, reference.floor - 1, reference.floor)
+
+      // Or else the one just above would.
       proof has_no_gaps(target, input, reference.ceiling, reference.ceiling + 1, output)
       fail WrongOutput { input, output }
     }

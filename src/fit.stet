@@ -41,13 +41,6 @@ pub fn Samples.new(target: Target, word_bits: WordBits = 1) -> Samples {
       reference.floor <= design.exact_output(input) <= reference.ceiling
     } by {
       has_no_gaps(target, input, design.exact_output(input), reference.floor - 1, reference.floor)
-      has_no_gaps(
-        target,
-        input,
-        reference.ceiling,
-        reference.ceiling + 1,
-        design.exact_output(input),
-      )
     }
   }
 
@@ -195,9 +188,6 @@ pub fn Samples.least_coarse_size(self, split: Split) -> Int {
   a = @doubled_range(split, one_end)
   b = @doubled_range(split, other_end)
   span = max(a.low - b.high, b.low - a.high) / 2
-  prove every rival: Design {
-    if @is_rival(rival) and rival.split.starts_with(split) { span < 1 << rival.coarse.width }
-  }
 
   @width_for(max(span, 0)) << split.coarse_bits
 }
@@ -271,8 +261,6 @@ fn Samples.correction_table(self, group: Group, guard_bits: GuardBits) -> Table 
 
   var entries = List<Int>()
   for row in 0..1 << group.row_bits {
-    invariant entries.size == row << (group.bits - 1) and @follows_slope(group, guard_bits, entries)
-
     slope = @slope(group, guard_bits, row)
     for column in 0..group.row_length() {
       invariant entries.size == (row << (group.bits - 1)) + column
@@ -416,7 +404,6 @@ fn Samples.add_up_corrections(self, split: Split, cell: Int, edit sums: List<Int
       sum = sums[index]
       middle = (index << group.bits) + half
       for column in 0..half {
-        invariant sums.size == count << group.bits
         invariant every at in 0..index { sums[at] == @total(split, done, cell, at) }
         invariant every at in middle - column..middle + column {
           sums[at] == @total(split, done + 1, cell, at)
@@ -435,8 +422,7 @@ fn Samples.add_up_corrections(self, split: Split, cell: Int, edit sums: List<Int
           cell >> (split.coarse_bits - group.row_bits),
           column,
         )
-        prove sum + sign * entry == @total(split, done + 1, cell, middle + column)
-        prove sum + sign * ~entry == @total(split, done + 1, cell, middle - 1 - column)
+
         sums[middle + column] = sum + sign * entry
         sums[middle - 1 - column] = sum + sign * ~entry
       }

@@ -43,20 +43,9 @@ pub fn finalists(target: Target, max_tables: TableCount, word_bits: WordBits = 1
 
   // Each correction table takes at least one bit of the input.
   for group_count in 0..min(max_tables, target.input_bits + 1) {
-    invariant every design in designs { design.corrections.size < group_count }
     invariant every rival: Design {
       if samples.is_rival(rival) and rival.corrections.size < group_count {
         size_to_beat(designs.last(), Int.max_value()) <= rival.exact_size()
-      }
-    }
-
-    invariant every rival: Design {
-      if samples.is_rival(rival) {
-        every design in designs {
-          if rival.corrections.size <= design.corrections.size {
-            design.exact_size() <= rival.exact_size()
-          }
-        }
       }
     }
 
@@ -80,7 +69,6 @@ fn smallest(samples: Samples, group_count: Int, budget: Int) -> Design? {
   input_bits = samples.target.input_bits
   var best: Design? = none
   for coarse_bits in 0..=input_bits {
-    invariant improves(best, group_count, budget)
     invariant every rival: Design {
       if samples.is_rival(rival)
           and rival.corrections.size == group_count

@@ -119,9 +119,6 @@ proof fn powers_keep_order(a: Int, b: Int, scale: Int) {
   require scale > 0
   claim if 0 <= a <= b { a * a * scale <= b * b * scale }
   claim if a <= b { a * a * a * scale <= b * b * b * scale }
-
-  prove if 0 <= a <= b { a * a <= b * b }
-  prove if a <= b { a * a * a <= b * b * b }
 }
 
 // The roots and reciprocals are all over 1/2, so they're at least one unit.

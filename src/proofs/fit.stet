@@ -137,8 +137,6 @@ proof fn base_suits(samples: Samples, rival: Design, cell: Int) {
   prove every index in 0..1 << index_bits {
     samples.suits_run(split, cell, 1 << ignored_bits, base_of(rival, cell), index)
   } by {
-    entry_is_at(index, 0, index_bits, ignored_bits)
-    entry_is_at(index, last, index_bits, ignored_bits)
     sum_is_allowed(samples, rival, cell, index << ignored_bits)
     sum_is_allowed(samples, rival, cell, (index << ignored_bits) + last)
   }
@@ -176,17 +174,10 @@ proof fn later_groups_add_the_same(
       - samples.total(split, kept, cell, index)
     == samples.total(split, count, cell, 0) - samples.total(split, kept, cell, 0)
 
-  entry_is_at(index, 0, split.bits_below(0) - split.bits_below(kept), split.bits_below(kept))
   if count == kept { return }
   later_groups_add_the_same(samples, split, kept, count - 1, cell, index)
   group = split.groups[count - 1]
   shifts_add(position, group.shift, group.bits)
-  low_bits_are_zero(index, split.bits_below(kept), group.shift, group.bits)
-}
-
-proof fn low_bits_are_zero(n: Int, zeros: Int, shift: Int, bits: Int) {
-  require 0 <= n < 1 << 20, 0 <= shift, 0 <= bits, shift + bits <= zeros <= 20
-  claim ((n << zeros) >> shift) % (1 << bits) == 0
 }
 
 proof fn same_start(
@@ -228,7 +219,6 @@ proof fn base_suits_start(samples: Samples, rival: Design, split: Split, cell: I
   prove every index in 0..1 << index_bits {
     samples.suits_run(split, cell, 1, base.value, index)
   } by {
-    entry_is_at(index, 0, index_bits, ignored_bits)
     sum_is_allowed(samples, rival, cell, index << ignored_bits)
     later_groups_add_the_same(samples, rival.split, kept, rival.split.groups.size, cell, index)
     same_start(samples, split, rival.split, kept, cell, index)
