@@ -67,7 +67,7 @@ test "--word counts memory in whole words" with scenarios {
   with_tool(() => {
     (_, design) = listing.read(run_command("recip 8 8 -w 8").stdout)
     expect design.coarse.width == 8 and design.corrections.all(part => part.width == 8)
-    expect refusal("recip 8 8 --word 0")
+    expect refusal("recip 8 8 --word {each(0, 33)}")
       == "smalltables: --word: has to be from 1 to 32 (see --help)"
   })
 }
@@ -78,6 +78,18 @@ test "--outputs prints what the printed tables give" with scenarios {
     expected = List.filled_by(64, input => "{input} {design.output(input)}\n").join("")
     expect run_command("rsqrt 6 7 --outputs") == CommandResult { stdout: expected }
   })
+}
+
+// slow/every_width.sh does this for the wider inputs too.
+test "there's a design for every function and pair of widths, up to 8 input bits" {
+  function = each(Function.all)
+  for input_bits in 1..=8 {
+    for output_bits in 1..=32 {
+      options = Options { function, input_bits, output_bits, outputs: true }
+      expect report(Target { function, input_bits, output_bits }, options).lines().size
+        == 1 << input_bits
+    }
+  }
 }
 
 test "an unknown function, or no tables at all, is refused" with scenarios {

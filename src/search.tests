@@ -31,6 +31,9 @@ test "more tables may be allowed than there are bits" {
   expect finalists(target, Int.max_value()) == finalists(target, 5)
 }
 
+// The plain search and the claims both take this limit from the code, and README.md gives it.
+expect max_guard_bits == 7
+
 // The plain search, which fits every split.
 fn plain_finalists(target: Target, max_tables: Int, word_bits: WordBits = 1) -> List<Design> {
   samples = Samples(target, word_bits)
