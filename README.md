@@ -50,15 +50,20 @@ The input's top bits index the coarse table. The rest are cut into groups, each 
 ## What's proved and what's tested
 **Checked on every run.** Before anything is printed, the listing is read back from its text. Its sizes are checked against its entries, and its output at every input against an exact integer reference. If either failed, the program would panic and print no tables.
 
-**Proved.**
-- That check can't be skipped or fooled: if a listing is made, its tables, as the program reads and adds them, are less than one unit from the true value at every input. For `log2`, `exp2` and `sin`, the proof takes it as given that a 61-bit series is within 20 of its last place of the true value, and exact at the first input.
-- The checked outputs are the ones that those tables give, and no output that's within one unit is refused.
-- Each of those tables has an entry for each value of the bits that index it, and each entry fits in the printed width. This too is by way of the check.
-- A run that exits with 0 has printed all of that listing and nothing else, for the function and widths that it read from the command line. With `--outputs`, it has printed each input and its checked output, in order.
+**Proved,** for runs that end without a panic.
+- That check can't be skipped or fooled. If a listing is made, its tables, as the program reads and adds them, are less than one unit from the true value at every input. For `log2`, `exp2` and `sin`, the proof takes it as given that their 61-bit series are off by less than 20 in the last place, and are exact at the first input.
+- The checked outputs are the ones that those tables give, and the check finds fault only with an output that's wrong.
+- Each of those tables has as many entries as its split calls for, and each entry fits in its width. This too is by way of the check.
+- The winner is the smallest, at every width and for every `--tables` and `--word`. Take any split of the kind above, with the corrections that the slope gives it and any coarse table at all. If that has no more tables than you allowed and is right on every input, it's no smaller than the winner. Other corrections might do better, and the proof says nothing of them.
+- Apart from `--help`, a run that exits with 0 has printed all of that listing and nothing else, for the function and widths that it read from the command line. With `--outputs`, it has printed each input and its checked output, in order.
+
+The claims that say so are on `report` and `main` in src/main.stet, and in src/check.stet.
 
 **Only tested.**
-- That the series are that close. Each is compared, at all 2^20 inputs, with a 128-bit value that is worked out another way.
-- That the listing's words are true. test/reproduce.py runs the printed recipe itself, with its four English phrases put into Python, and compares the outputs with its own values of the printed formula.
-- That the winner is the smallest passing design. The search is compared with one that fits every split, at up to 10 input bits. For wider inputs, test/smallest.sh compares the sizes with recorded ones.
-- That a design is always found. slow/every_width.sh asks for every function and pair of widths.
+- That the series are that close. Each is compared, at all 2^20 inputs, with a 128-bit value that's worked out another way.
+- That the listing's words are true. test/reproduce.py runs the printed recipe itself, with its four English phrases put into Python. It compares the results with `--outputs`, and with its own values of the printed formula.
+- Writing the winner as text, and reading it back. The proof that it's the smallest stops at the design that's written, and the others start from the one that's read. The comparison above the listing is only tested too.
+- That the slope gives good corrections. test/smallest.sh compares the sizes with recorded ones, at up to 20 input bits.
+- Which of several designs with the same size wins. The search is compared with one that fits every split, at up to 10 input bits with two tables, and 5 with four.
+- That a design is always found, and passes the check. The tests ask for every function and pair of widths up to 8 input bits, and some wider ones. slow/every_width.sh asks for them all.
 - Reading the command line, and the exit codes.
