@@ -156,11 +156,13 @@ pub fn Samples.fit(self, split: Split) -> Design? {
 
 // Returns false if neither this split nor any that adds groups to it can fit. It's much quicker
 // than `fit`, as it tries only the two end cells, in one of which the function bends the most.
-pub fn Samples.may_fit(self, split: Split, edit scratch: List<Int>) -> Bool {
+pub fn Samples.may_fit(self, split: Split) -> Bool {
   proved require split.is_valid()
   claim every rival: Design {
     if @is_rival(rival) and rival.split.starts_with(split) { result }
   }
+
+  var scratch = List<Int>()
 
   // Further groups would add the same amount to all the inputs whose ignored bits are zero.
   for cell in @end_cells(split) {

@@ -1,4 +1,7 @@
 // Compares the splits, to find the smallest design for each number of tables.
+//
+// It goes in rounds, each of which adds a group to the splits that are left from the one before. A
+// split is dropped once it can't pass, or can't be smaller than the best so far.
 import parallel
 import ./design { Design, Group, Split, WordBits, max_guard_bits }
 import ./fit { Samples }
@@ -39,7 +42,7 @@ pub fn finalists(target: Target, max_tables: TableCount, word_bits: WordBits = 1
     groups_take_bits(rival.split, rival.split.groups.size)
   }
 
-  var designs = List<Design>()
+  var designs = List<Design>(), candidates = coarse_candidates(samples)
 
   // Each correction table takes at least one bit of the input.
   for group_count in 0..min(max_tables, target.input_bits + 1) {
@@ -49,156 +52,168 @@ pub fn finalists(target: Target, max_tables: TableCount, word_bits: WordBits = 1
       }
     }
 
+    invariant are_splits(samples, candidates, max(group_count - 1, 0))
+    invariant every rival: Design {
+      if samples.is_rival(rival)
+          and rival.corrections.size >= max(group_count - 1, 0)
+          and rival.exact_size() < size_to_beat(designs.last(), Int.max_value()) {
+        is_covered(rival, candidates)
+      }
+    }
+
     budget = designs.last()?.size() else Int.max_value()
-    if smallest(samples, group_count, budget) is some(design) { designs.push(design) }
+    if group_count > 0 { candidates = with_another_group(samples, candidates, budget) }
+    prove are_splits(samples, candidates, group_count)
+    prove every rival: Design {
+      if samples.is_rival(rival)
+          and rival.corrections.size >= group_count
+          and rival.exact_size() < budget {
+        is_covered(rival, candidates)
+      }
+    }
+
+    if smallest(samples, candidates, budget) is some(design) { designs.push(design) }
   }
 
   designs
 }
 
-// Returns the smallest design with that many groups, if it takes fewer bits than `budget`. Of
-// several with that size, it's the first to be tried.
-fn smallest(samples: Samples, group_count: Int, budget: Int) -> Design? {
-  claim improves(result, group_count, budget)
+// A split that's still worth trying, either as it is or with more groups. Its tables take at least
+// `least_size` bits.
+data Candidate { split: Split, least_size: Int }
+
+// Returns the splits that have no groups.
+fn coarse_candidates(samples: Samples) -> List<Candidate> {
+  claim are_splits(samples, result, 0)
   claim every rival: Design {
-    if samples.is_rival(rival) and rival.corrections.size == group_count {
-      size_to_beat(result, budget) <= rival.exact_size()
-    }
+    if samples.is_rival(rival) { is_covered(rival, result) }
   }
 
   input_bits = samples.target.input_bits
-  var best: Design? = none
+  var candidates = List<Candidate>()
   for coarse_bits in 0..=input_bits {
+    invariant are_splits(samples, candidates, 0)
     invariant every rival: Design {
-      if samples.is_rival(rival)
-          and rival.corrections.size == group_count
-          and rival.split.coarse_bits < coarse_bits {
-        size_to_beat(best, budget) <= rival.exact_size()
+      if samples.is_rival(rival) and rival.split.coarse_bits < coarse_bits {
+        is_covered(rival, candidates)
       }
     }
 
-    // These searches only share their results at the end, so the winner doesn't depend on timing.
+    for guard_bits in 0..=max_guard_bits {
+      invariant are_splits(samples, candidates, 0)
+      invariant every rival: Design {
+        if samples.is_rival(rival) {
+          its = rival.split
+          if its.coarse_bits < coarse_bits
+              or (its.coarse_bits == coarse_bits and its.guard_bits < guard_bits) {
+            is_covered(rival, candidates)
+          }
+        }
+      }
+
+      split = Split { input_bits, coarse_bits, guard_bits, groups: [] }
+      candidates.push(Candidate { split, least_size: samples.least_coarse_size(split) })
+    }
+  }
+
+  candidates
+}
+
+// Returns the smallest of the candidates' designs, if it takes fewer bits than `budget`. Of several
+// with that size, it's the first.
+fn smallest(samples: Samples, candidates: [Candidate], budget: Int) -> Design? {
+  proved require every candidate in candidates { is_split(samples, candidate) }
+  claim if result is some(design) {
+    design.exact_size() < budget and any candidate in candidates { design.split == candidate.split }
+  }
+
+  claim every rival: Design {
+    every candidate in candidates {
+      if samples.is_rival(rival)
+          and leads_to(candidate, rival)
+          and rival.corrections.size == candidate.split.groups.size {
+        size_to_beat(result, budget) <= rival.exact_size()
+      }
+    }
+  }
+
+  var best: Design? = none
+  for candidate in candidates {
     to_beat = best?.size() else budget
-    found = parallel.filled_by(max_guard_bits + 1, guard_bits => {
-      smallest_from(
-        samples,
-        Split { input_bits, coarse_bits, guard_bits, groups: [] },
-        group_count,
-        to_beat,
-      )
-    })
-
-    prove every rival: Design {
-      if samples.is_rival(rival)
-          and rival.corrections.size == group_count
-          and rival.split.coarse_bits == coarse_bits {
-        size_to_beat(found[rival.split.guard_bits], to_beat) <= rival.exact_size()
-      }
-    }
-
-    best = found.filter_map(design => design).min_by(design => design.size()) else best
+    if candidate.least_size >= to_beat { continue }
+    if samples.fit(candidate.split) is some(design) and design.size() < to_beat { best = design }
   }
 
   best
 }
 
-// The same, of the designs that add groups to `split`, which has none yet.
-fn smallest_from(samples: Samples, take split: Split, group_count: Int, budget: Int) -> Design? {
-  proved require split.is_valid() and split.input_bits == samples.target.input_bits
-  proved require split.groups.is_empty()
-  claim improves(result, group_count, budget)
-  claim every rival: Design {
-    if extends(samples, rival, split, group_count) {
-      size_to_beat(result, budget) <= rival.exact_size()
+// Returns the candidates that have one more group than these, in the same order.
+fn with_another_group(samples: Samples, candidates: [Candidate], budget: Int) -> List<Candidate> {
+  proved require every candidate in candidates { is_split(samples, candidate) }
+  claim every longer in result {
+    is_split(samples, longer) and any candidate in candidates {
+      longer.split.groups.size == candidate.split.groups.size + 1
     }
   }
 
-  var search = Search { samples, group_count, budget }
-  search.try_extensions(edit split, samples.least_coarse_size(split))
-  search.best
-}
-
-// A branch-and-bound search. It only skips splits that can't pass, or can't be smaller than the
-// best so far, so it finds just what trying them all would.
-type Search {
-  samples: read Samples,
-  group_count: Int,
-  budget: Int,
-  best: Design? = none,
-  scratch: List<Int> = [],
-}
-
-// Tries each way to add the missing groups to `split`, whose tables take at least `least_size`
-// bits.
-fn Search.try_extensions(edit self, edit split: Split, least_size: Int) {
-  proved require split.is_valid() and split.input_bits == @samples.target.input_bits
-  proved require every rival: Design {
-    if extends(@samples, rival, split, @group_count) {
-      least_size <= rival.size_with(split.groups.size)
+  claim every rival: Design {
+    every candidate in candidates {
+      if goes_on_from(samples, candidate, rival, budget) { is_covered(rival, result) }
     }
   }
 
-  claim split == old split and @follows(old self)
+  lists = parallel.map(candidates, candidate => extensions(samples, candidate, budget))
+  lists.flat_map(list => list)
+}
+
+// Returns each way to add a group to the candidate. It only leaves out those that can't lead to a
+// design that passes and is under the budget, so the search finds just what trying them all would.
+fn extensions(samples: Samples, candidate: Candidate, budget: Int) -> List<Candidate> {
+  proved require is_split(samples, candidate)
+  claim are_splits(samples, result, candidate.split.groups.size + 1)
   claim every rival: Design {
-    if extends(@samples, rival, split, @group_count) { @budget <= rival.exact_size() }
+    if goes_on_from(samples, candidate, rival, budget) { is_covered(rival, result) }
   }
 
+  split = candidate.split
+  spec next = split.groups.size
   prove every rival: Design {
-    if extends(@samples, rival, split, @group_count) { least_size <= rival.exact_size() }
+    if goes_on_from(samples, candidate, rival, budget) { rival.size_with(next + 1) < budget }
   } by {
-    tables_add_up(@samples, rival, split.groups.size)
-  }
-
-  if least_size >= @budget or not @samples.may_fit(split, edit @scratch) { return }
-  if split.groups.size == @group_count {
-    if @samples.fit(split) is some(design) and design.size() < @budget {
-      @budget = design.size()
-      @best = design
-    }
-
-    return
+    tables_add_up(samples, rival, next + 1)
   }
 
   free_bits = split.ignored_bits()
-  spec next = split.groups.size
+  var longer = List<Candidate>()
   for bits in 1..=free_bits {
-    invariant split == old split and @follows(old self)
+    invariant are_splits(samples, longer, next + 1)
     invariant every rival: Design {
-      if extends(@samples, rival, split, @group_count) and rival.split.groups[next].bits < bits {
-        @budget <= rival.exact_size()
+      if goes_on_from(samples, candidate, rival, budget) and rival.split.groups[next].bits < bits {
+        is_covered(rival, longer)
       }
     }
 
     for row_bits in 0..=split.coarse_bits {
-      invariant split == old split and @follows(old self)
+      invariant are_splits(samples, longer, next + 1)
       invariant every rival: Design {
-        if extends(@samples, rival, split, @group_count) {
+        if goes_on_from(samples, candidate, rival, budget) {
           its = rival.split.groups[next]
           if its.bits < bits or (its.bits == bits and its.row_bits < row_bits) {
-            @budget <= rival.exact_size()
+            is_covered(rival, longer)
           }
         }
       }
 
       group = Group { bits, shift: free_bits - bits, row_bits }
-      size = @samples.least_correction_size(group, split.guard_bits)
-      split.groups.push(group)
-      prove every rival: Design {
-        if extends(@samples, rival, old split, @group_count) and rival.split.groups[next] == group {
-          rival.split.starts_with(split)
-        }
+      least_size = candidate.least_size + samples.least_correction_size(group, split.guard_bits)
+      if least_size < budget {
+        longer.push(Candidate {
+          split: Split { ..split, groups: split.groups + [group] },
+          least_size,
+        })
       }
-
-      prove every rival: Design {
-        if extends(@samples, rival, split, @group_count) {
-          extends(@samples, rival, old split, @group_count)
-            and rival.split.groups[next] == group
-            and least_size + size <= rival.size_with(next + 1)
-        }
-      }
-
-      @try_extensions(edit split, least_size + size)
-      _ = split.groups.pop()
     }
   }
+
+  if longer.is_empty() or samples.may_fit(split) { longer } else { [] }
 }

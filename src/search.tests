@@ -94,7 +94,6 @@ test "with whole words, each width is rounded up before the splits are compared"
 test "no shortcut rules out a split that fits, or overstates its size" {
   target = Target { function: each(Function.all), input_bits: 6, output_bits: each(2, 6, 9) }
   samples = Samples(target)
-  var scratch = List<Int>()
   for split in every_split(target, each(0..3)) {
     design = samples.fit(split) else continue
     expect samples.least_coarse_size(split) <= design.coarse.size()
@@ -104,7 +103,7 @@ test "no shortcut rules out a split that fits, or overstates its size" {
     }
 
     for count in 0..=split.groups.size {
-      expect samples.may_fit(Split { ..split, groups: split.groups[..count] }, edit scratch)
+      expect samples.may_fit(Split { ..split, groups: split.groups[..count] })
     }
   }
 }

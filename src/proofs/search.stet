@@ -5,20 +5,34 @@ spec fn size_to_beat(best: Design?, budget: Int) -> Int {
   if best is some(design) { design.exact_size() } else { budget }
 }
 
-// Says that what was found, if anything, has that many groups and is under the budget.
-spec fn improves(best: Design?, group_count: Int, budget: Int) -> Bool {
-  if best is some(design) {
-    design.corrections.size == group_count and design.exact_size() < budget
-  } else {
-    true
+spec fn is_split(samples: Samples, candidate: Candidate) -> Bool {
+  candidate.split.is_valid() and candidate.split.input_bits == samples.target.input_bits
+}
+
+// Says that each candidate is a split of the input, with that many groups.
+spec fn are_splits(samples: Samples, candidates: [Candidate], group_count: Int) -> Bool {
+  every candidate in candidates {
+    is_split(samples, candidate) and candidate.split.groups.size == group_count
   }
 }
 
-// Says that a rival has that many groups, and starts with the split.
-spec fn extends(samples: Samples, rival: Design, split: Split, group_count: Int) -> Bool {
+// Says that a rival starts with the candidate's split, and those tables are as large as it says.
+spec fn leads_to(candidate: Candidate, rival: Design) -> Bool {
+  rival.split.starts_with(candidate.split)
+    and candidate.least_size <= rival.size_with(candidate.split.groups.size)
+}
+
+// Says that the search can still reach a rival.
+spec fn is_covered(rival: Design, candidates: [Candidate]) -> Bool {
+  any candidate in candidates { leads_to(candidate, rival) }
+}
+
+// Says that a rival adds groups to the candidate, and is under the budget.
+spec fn goes_on_from(samples: Samples, candidate: Candidate, rival: Design, budget: Int) -> Bool {
   samples.is_rival(rival)
-    and rival.corrections.size == group_count
-    and rival.split.starts_with(split)
+    and leads_to(candidate, rival)
+    and rival.corrections.size > candidate.split.groups.size
+    and rival.exact_size() < budget
 }
 
 // Each group takes at least one bit of the input.
@@ -27,19 +41,6 @@ proof fn groups_take_bits(split: Split, count: Int) {
   claim split.bits_below(count) + count <= split.input_bits
 
   if count > 0 { groups_take_bits(split, count - 1) }
-}
-
-// Says that the search is the same one, and has at most found something smaller since.
-spec fn Search.follows(self, earlier: Search) -> Bool {
-  identical(@samples, earlier.samples)
-    and @group_count == earlier.group_count
-    and if @budget == earlier.budget {
-      @best == earlier.best
-    } else {
-      @best is some(design)
-        and design.exact_size() == @budget
-        and improves(@best, @group_count, earlier.budget)
-    }
 }
 
 // A rival is at least as large as its first few tables.
