@@ -3,6 +3,8 @@
 // The corrections come from the function's slope. Once they're fixed, each input allows a range of
 // values for its cell's coarse entry, and the split passes if each cell's ranges overlap. That's
 // exact, so it accepts smaller splits than a bound on the error would.
+//
+// An input's tail is the value of its ignored bits, which are the ones below the split's groups.
 import parallel
 import ./design { Design, Group, GuardBits, Split, Table, WordBits }
 import ./target { Reference, Target, has_no_gaps, is_within_one_unit }
@@ -154,30 +156,47 @@ pub fn Samples.fit(self, split: Split) -> Design? {
   design
 }
 
-// Returns false if neither this split nor any that adds groups to it can fit. It's much quicker
-// than `fit`, as it tries only the two end cells, in one of which the function bends the most.
+// Returns false if neither this split nor any that adds groups to it can fit. Further groups would
+// add the same amount to all of a cell's inputs that have the same tail, so one coarse entry has to
+// suit them all. This only tries a sample of the cells and tails.
 pub fn Samples.may_fit(self, split: Split) -> Bool {
   proved require split.is_valid()
   claim every rival: Design {
     if @is_rival(rival) and rival.split.starts_with(split) { result }
   }
 
-  var scratch = List<Int>()
-
-  // Further groups would add the same amount to all the inputs whose ignored bits are zero.
-  for cell in @end_cells(split) {
-    prove every rival: Design {
-      if @is_rival(rival) and rival.split.starts_with(split) {
-        @suits(split, cell, 1, @base_after(rival, split.groups.size, cell))
+  // The splits that get through multiply with each group, so a longer one is worth a longer look.
+  cell_count = 1 << min(2 * split.groups.size, split.coarse_bits)
+  tails = sample_tails(split)
+  var sums = List<Int>()
+  for step in 0..cell_count {
+    cell = @cell_at(split, step)
+    @add_up_corrections(split, cell, edit sums)
+    for tail in tails {
+      prove every rival: Design {
+        if @is_rival(rival) and rival.split.starts_with(split) {
+          @suits(split, cell, tail, tail, @base_after(rival, split.groups.size, cell, tail))
+        }
+      } by {
+        base_suits_tail(self, rival, split, cell, tail)
       }
-    } by {
-      base_suits_start(self, rival, split, cell)
-    }
 
-    if @coarse_range(split, cell, 1, edit scratch) is none { return false }
+      if @coarse_range(split, cell, sums, tail, tail) is none { return false }
+    }
   }
 
   true
+}
+
+// Returns a few evenly spaced tails, from the first to the last. More would cost more time than
+// they save.
+fn sample_tails(split: Split) -> List<Int> {
+  claim every tail in result { 0 <= tail < 1 << split.ignored_bits() }
+
+  last = (1 << split.ignored_bits()) - 1
+  var tails = List.filled_by(8, k => last * k / 7)
+  tails.dedup()
+  tails
 }
 
 // Returns a size that the coarse table can't be under, whatever the split's groups are.
@@ -186,9 +205,8 @@ pub fn Samples.least_coarse_size(self, split: Split) -> Int {
     if @is_rival(rival) and rival.split.starts_with(split) { result <= rival.size_with(0) }
   }
 
-  [one_end, other_end] = @end_cells(split)
-  a = @doubled_range(split, one_end)
-  b = @doubled_range(split, other_end)
+  a = @doubled_range(split, 0)
+  b = @doubled_range(split, (1 << split.coarse_bits) - 1)
   span = max(a.low - b.high, b.low - a.high) / 2
 
   @width_for(max(span, 0)) << split.coarse_bits
@@ -240,10 +258,10 @@ pub fn Samples.least_correction_size(self, group: Group, guard_bits: GuardBits) 
   @width_for(entry) * group.entry_count()
 }
 
-// The one where the function bends most comes first.
-fn Samples.end_cells(self, split: Split) -> [Int; 2] {
-  last = (1 << split.coarse_bits) - 1
-  if @target.function.bends_most_at_end { [last, 0] } else { [0, last] }
+// Cells are tried from the end where the function bends most, since a split that's going to fail
+// usually fails there.
+fn Samples.cell_at(self, split: Split, step: Int) -> Int {
+  if @target.function.bends_most_at_end { (1 << split.coarse_bits) - 1 - step } else { step }
 }
 
 fn Samples.width_for(self, largest_entry: Int) -> Int {
@@ -294,8 +312,7 @@ fn correction_entry(slope: F64, column: Int) -> Int {
   (slope * (F64(column) + 0.5)).to_int() else panic("a slope is finite")
 }
 
-// Returns each cell's range. It starts where the function bends most, since a split that's going to
-// fail usually fails there.
+// Returns each cell's range.
 fn Samples.coarse_ranges(self, split: Split) -> List<Range>? {
   proved require split.is_valid() and split.input_bits == @target.input_bits
   claim if result is some(ranges) { ranges.size == 1 << split.coarse_bits }
@@ -308,7 +325,8 @@ fn Samples.coarse_ranges(self, split: Split) -> List<Range>? {
 
   is_backward = @target.function.bends_most_at_end
   count = 1 << split.coarse_bits
-  var ranges = List<Range>(), scratch = List<Int>()
+  last_tail = (1 << split.ignored_bits()) - 1
+  var ranges = List<Range>(), sums = List<Int>()
   for step in 0..count {
     invariant ranges.size == step
     invariant every rival: Design {
@@ -319,56 +337,63 @@ fn Samples.coarse_ranges(self, split: Split) -> List<Range>? {
       }
     }
 
-    cell = if is_backward { count - 1 - step } else { step }
+    cell = @cell_at(split, step)
     prove every rival: Design {
       if @is_rival(rival) and rival.split == split {
-        @suits(split, cell, 1 << split.ignored_bits(), Base { value: base_of(rival, cell) })
+        @suits(split, cell, 0, last_tail, Base { value: base_of(rival, cell) })
       }
     } by {
       base_suits(self, rival, cell)
     }
 
-    ranges.push(try @coarse_range(split, cell, 1 << split.ignored_bits(), edit scratch))
+    @add_up_corrections(split, cell, edit sums)
+    ranges.push(try @coarse_range(split, cell, sums, 0, last_tail))
   }
 
   if is_backward { ranges.reverse() }
   ranges
 }
 
-// Returns the coarse entries that suit the cell's inputs, or none if there aren't any. Of the
-// inputs that differ only in their ignored bits, it considers the first `run`.
+// Returns the coarse entries that suit the cell's inputs whose tails are from `first_tail` to
+// `last_tail`, or none if there aren't any. `sums` has the cell's corrections, added up.
 fn Samples.coarse_range(
   self,
   split: Split,
   cell: Int,
-  run: Int,
-  edit scratch: List<Int>,
+  sums: [Int],
+  first_tail: Int,
+  last_tail: Int,
 ) -> Range? {
   proved require split.is_valid() and 0 <= cell < 1 << split.coarse_bits
+  proved require sums.size == 1 << (split.bits_below(0) - split.bits_below(split.groups.size))
+  proved require every index, sum in sums { sum == @total(split, split.groups.size, cell, index) }
   claim every base: Base {
-    if @suits(split, cell, run, base) {
+    if @suits(split, cell, first_tail, last_tail, base) {
       result is some(range) and range.low <= base.value <= range.high
     }
   }
 
-  @add_up_corrections(split, cell, edit scratch)
   ignored_bits = split.ignored_bits()
   var low = Int.min_value(), high = Int.max_value()
-  for index, correction in scratch {
+  for index, correction in sums {
     invariant if index == 0 { low == Int.min_value() and high == Int.max_value() }
     invariant every base: Base {
-      if index > 0 and @suits(split, cell, run, base) { low <= base.value <= high }
+      if index > 0 and @suits(split, cell, first_tail, last_tail, base) {
+        low <= base.value <= high
+      }
     }
 
     prove every base: Base {
-      if @suits(split, cell, run, base) { @suits_run(split, cell, run, base.value, index) }
+      if @suits(split, cell, first_tail, last_tail, base) {
+        @suits_run(split, cell, first_tail, last_tail, base.value, index)
+      }
     }
 
     // A run shares one output. The function is monotonic, so that output suits the whole run if it
     // suits the first input and the last.
     start = (cell << split.cell_bits()) + (index << ignored_bits)
-    first = @references[start]
-    last = @references[start + run - 1]
+    first = @references[start + first_tail]
+    last = @references[start + last_tail]
     low = max(low, (max(first.floor, last.floor) << split.guard_bits) - correction)
     high = min(high, ((min(first.ceiling, last.ceiling) + 1) << split.guard_bits) - 1 - correction)
     if low > high { return none }

@@ -32,19 +32,35 @@ spec fn Samples.allows(self, guard_bits: GuardBits, input: Int, sum: Int) -> Boo
 }
 
 // Says that a base is right for both ends of the run whose groups' bits are `index`.
-spec fn Samples.suits_run(self, split: Split, cell: Int, run: Int, base: Int, index: Int) -> Bool {
+spec fn Samples.suits_run(
+  self,
+  split: Split,
+  cell: Int,
+  first_tail: Int,
+  last_tail: Int,
+  base: Int,
+  index: Int,
+) -> Bool {
   require split.is_valid()
 
   start = (cell << split.bits_below(0)) + (index << split.bits_below(split.groups.size))
   sum = base + @total(split, split.groups.size, cell, index)
-  @allows(split.guard_bits, start, sum) and @allows(split.guard_bits, start + run - 1, sum)
+  @allows(split.guard_bits, start + first_tail, sum)
+    and @allows(split.guard_bits, start + last_tail, sum)
 }
 
-spec fn Samples.suits(self, split: Split, cell: Int, run: Int, base: Base) -> Bool {
+spec fn Samples.suits(
+  self,
+  split: Split,
+  cell: Int,
+  first_tail: Int,
+  last_tail: Int,
+  base: Base,
+) -> Bool {
   require split.is_valid()
 
   every index in 0..1 << (split.bits_below(0) - split.bits_below(split.groups.size)) {
-    @suits_run(split, cell, run, base.value, index)
+    @suits_run(split, cell, first_tail, last_tail, base.value, index)
   }
 }
 
@@ -130,12 +146,12 @@ proof fn base_suits(samples: Samples, rival: Design, cell: Int) {
 
   spec split = rival.split
   spec ignored_bits = split.bits_below(split.groups.size)
-  claim samples.suits(split, cell, 1 << ignored_bits, Base { value: base_of(rival, cell) })
+  spec last = (1 << ignored_bits) - 1
+  claim samples.suits(split, cell, 0, last, Base { value: base_of(rival, cell) })
 
   index_bits = split.bits_below(0) - ignored_bits
-  last = (1 << ignored_bits) - 1
   prove every index in 0..1 << index_bits {
-    samples.suits_run(split, cell, 1 << ignored_bits, base_of(rival, cell), index)
+    samples.suits_run(split, cell, 0, last, base_of(rival, cell), index)
   } by {
     sum_is_allowed(samples, rival, cell, index << ignored_bits)
     sum_is_allowed(samples, rival, cell, (index << ignored_bits) + last)
@@ -156,7 +172,7 @@ proof fn narrower_is_smaller(design: Design, other: Design, count: Int) {
   if count > 0 { narrower_is_smaller(design, other, count - 1) }
 }
 
-// The groups that follow the first `kept` add the same amount wherever their bits are zero.
+// The groups that follow the first `kept` add the same amount wherever the tail is the same.
 proof fn later_groups_add_the_same(
   samples: Samples,
   split: Split,
@@ -164,20 +180,26 @@ proof fn later_groups_add_the_same(
   count: Int,
   cell: Int,
   index: Int,
+  tail: Int,
 ) {
   require split.is_valid(), 0 <= kept <= count <= split.groups.size
+  require 0 <= tail < 1 << split.bits_below(kept)
   require 0 <= index < 1 << (split.bits_below(0) - split.bits_below(kept))
 
-  spec position = index << split.bits_below(kept)
+  spec position = (index << split.bits_below(kept)) + tail
   claim split.bits_below(count) <= split.bits_below(kept)
   claim samples.total(split, count, cell, position >> split.bits_below(count))
       - samples.total(split, kept, cell, index)
-    == samples.total(split, count, cell, 0) - samples.total(split, kept, cell, 0)
+    == samples.total(split, count, cell, tail >> split.bits_below(count))
+      - samples.total(split, kept, cell, 0)
 
+  entry_is_at(index, tail, split.bits_below(0) - split.bits_below(kept), split.bits_below(kept))
   if count == kept { return }
-  later_groups_add_the_same(samples, split, kept, count - 1, cell, index)
+  later_groups_add_the_same(samples, split, kept, count - 1, cell, index, tail)
   group = split.groups[count - 1]
   shifts_add(position, group.shift, group.bits)
+  shifts_add(tail, group.shift, group.bits)
+  column_of_input(index, tail, split.bits_below(kept), group.shift, group.bits)
 }
 
 proof fn same_start(
@@ -196,31 +218,35 @@ proof fn same_start(
   }
 }
 
-// The base that a rival would have if it stopped at that many groups.
-spec fn Samples.base_after(self, rival: Design, count: Int, cell: Int) -> Base {
+// The base that a rival would have if it stopped at that many groups, and had only that tail.
+spec fn Samples.base_after(self, rival: Design, count: Int, cell: Int, tail: Int) -> Base {
+  all = rival.split.groups.size
   Base {
     value: base_of(rival, cell)
-      + @total(rival.split, rival.split.groups.size, cell, 0)
+      + @total(rival.split, all, cell, tail >> max(rival.split.bits_below(all), 0))
       - @total(rival.split, count, cell, 0),
   }
 }
 
-// That base suits the inputs whose other bits are zero, which are all that `may_fit` tries.
-proof fn base_suits_start(samples: Samples, rival: Design, split: Split, cell: Int) {
+// That base suits the cell's inputs that have the tail.
+proof fn base_suits_tail(samples: Samples, rival: Design, split: Split, cell: Int, tail: Int) {
   require samples.is_rival(rival), split.is_valid(), rival.split.starts_with(split)
-  require 0 <= cell < 1 << split.coarse_bits
+  require 0 <= cell < 1 << split.coarse_bits, 0 <= tail < 1 << split.bits_below(split.groups.size)
 
   spec kept = split.groups.size
-  spec base = samples.base_after(rival, kept, cell)
-  claim samples.suits(split, cell, 1, base)
+  spec base = samples.base_after(rival, kept, cell, tail)
+  claim samples.suits(split, cell, tail, tail, base)
 
   ignored_bits = split.bits_below(kept)
   index_bits = split.bits_below(0) - ignored_bits
   prove every index in 0..1 << index_bits {
-    samples.suits_run(split, cell, 1, base.value, index)
+    samples.suits_run(split, cell, tail, tail, base.value, index)
   } by {
-    sum_is_allowed(samples, rival, cell, index << ignored_bits)
-    later_groups_add_the_same(samples, rival.split, kept, rival.split.groups.size, cell, index)
+    entry_is_at(index, tail, index_bits, ignored_bits)
+    sum_is_allowed(samples, rival, cell, (index << ignored_bits) + tail)
+    later_groups_add_the_same(
+      samples, rival.split, kept, rival.split.groups.size, cell, index, tail,
+    )
     same_start(samples, split, rival.split, kept, cell, index)
   }
 }
