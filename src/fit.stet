@@ -328,7 +328,6 @@ fn Samples.coarse_ranges(self, split: Split) -> List<Range>? {
   last_tail = (1 << split.ignored_bits()) - 1
   var ranges = List<Range>(), sums = List<Int>()
   for step in 0..count {
-    invariant ranges.size == step
     invariant every rival: Design {
       if @is_rival(rival) and rival.split == split {
         every at, range in ranges {
@@ -380,12 +379,6 @@ fn Samples.coarse_range(
     invariant every base: Base {
       if index > 0 and @suits(split, cell, first_tail, last_tail, base) {
         low <= base.value <= high
-      }
-    }
-
-    prove every base: Base {
-      if @suits(split, cell, first_tail, last_tail, base) {
-        @suits_run(split, cell, first_tail, last_tail, base.value, index)
       }
     }
 

@@ -92,15 +92,7 @@ fn coarse_candidates(samples: Samples) -> List<Candidate> {
   input_bits = samples.target.input_bits
   var candidates = List<Candidate>()
   for coarse_bits in 0..=input_bits {
-    invariant are_splits(samples, candidates, 0)
-    invariant every rival: Design {
-      if samples.is_rival(rival) and rival.split.coarse_bits < coarse_bits {
-        is_covered(rival, candidates)
-      }
-    }
-
     for guard_bits in 0..=max_guard_bits {
-      invariant are_splits(samples, candidates, 0)
       invariant every rival: Design {
         if samples.is_rival(rival) {
           its = rival.split

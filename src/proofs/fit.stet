@@ -242,7 +242,6 @@ proof fn base_suits_tail(samples: Samples, rival: Design, split: Split, cell: In
   prove every index in 0..1 << index_bits {
     samples.suits_run(split, cell, tail, tail, base.value, index)
   } by {
-    entry_is_at(index, tail, index_bits, ignored_bits)
     sum_is_allowed(samples, rival, cell, (index << ignored_bits) + tail)
     later_groups_add_the_same(
       samples, rival.split, kept, rival.split.groups.size, cell, index, tail,
