@@ -40,9 +40,9 @@ INPUT_BITS is from 1 to 20, and OUTPUT_BITS from 1 to 32. The output counts unit
 - `--word BITS` rounds each entry's width up to a multiple of BITS before the splits are compared. Use 8 if you'll store entries in whole bytes. The default counts packed bits.
 - `--outputs` prints each input and its checked output in place of the tables, to test your controller's code against.
 
-It exits with 2 for a wrong command line, and 1 if the output can't be written, or 141 if that's because a pipe was closed.
+It exits with 2 for a wrong command line, and 1 if the tables or outputs can't be written, or 141 if that's because a pipe was closed.
 
-At 20 input bits, a run with four tables takes under a second on four cores, and up to 170 MB. Each further table takes several times as long: some seconds for six, and minutes for eight or more.
+At 20 input bits, a run takes about 100 MB. On four cores, it takes up to a second with four tables, and up to about half a minute however many you allow.
 
 ## What's tried
 The input's top bits index the coarse table. The rest are cut into groups, each with a correction table, and the lowest may be ignored. A correction table has a row for each value of some of the top bits, and stores only half of each row, as the other half mirrors it. The search covers every such split, with 0 to 7 guard bits. Corrections come from the function's slope, and coarse entries are then solved for exactly.
