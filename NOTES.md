@@ -1,8 +1,10 @@
 # Notes
 
 ## Open questions about the spec
+- **May an output round up to the function's limit?** Today it may, as it's still within one unit. `sin 8 8` gives 256 at input 245, and `log2 8 8` at input 255, so a controller that keeps the result in a byte gets 0. `exp2` may likewise give 2. We could keep outputs below the limit, which may cost memory.
+- **May the outputs step backward?** Today they may, by one unit, as each can be rounded either way. `sqrt 8 8` gives 314 at input 127 and 313 at 128, which could upset a control loop or a search over the outputs. We could refuse such designs, which would often cost memory.
 - **Is an error of exactly one unit "within one unit"?** We take the stricter reading: the error is below one unit, so a true value that's a whole number of units comes out exactly.
-- **What does a width count?** We count the bits after the binary point, for both the input and the output. So a unit is 2^-output_bits, and an output of 1 or more needs one more bit before the point.
+- **What does a width count?** We count the bits after the binary point, for both the input and the output. So a unit is 2^-output_bits, and an output of 1 or more needs bits before the point too.
 - **How wide may the output be?** The spec limits only the input. We stop at 32 bits, where a cube root's exact test still fits in 128-bit integers.
 - **Two tables, or several?** The title says two, and the text says several. The user sets the most that the controller can afford, and the default is four.
 
@@ -17,5 +19,4 @@
 - A size counts only the tables' entries, and not the offset or the code that adds them. An entry takes at least one bit.
 - Of designs with the same size, the winner has the fewest tables, then the fewest coarse bits, and then the fewest guard bits.
 - The comparison leaves out a number of tables that saves nothing over fewer.
-- An output may be rounded either way, so a run of outputs isn't always monotonic, and one near the top of the range may equal the function's limit, such as 2 for `exp2`.
 - A word is at most 32 bits, though an entry may take several.

@@ -44,6 +44,10 @@ It exits with 2 for a wrong command line, and 1 if the tables or outputs can't b
 
 At 20 input bits, a run takes about 100 MB. On four cores, it takes up to a second with four tables, and up to about half a minute however many you allow.
 
+## On the controller
+- The recipe's `sum` needs OUTPUT_BITS + 2 + `guard_bits` bits, however narrow the entries are. Unsigned arithmetic of that width may wrap along the way.
+- An output can need more bits than OUTPUT_BITS, even for `sin` and `log2`, whose values are below 1. `sin 8 8` gives 256 for some inputs, which is 0 if you store it in a byte. `exp2` can likewise round up to 2.
+
 ## What's tried
 The input's top bits index the coarse table. The rest are cut into groups, each with a correction table, and the lowest may be ignored. A correction table has a row for each value of some of the top bits, and stores only half of each row, as the other half mirrors it. The search covers every such split, with 0 to 7 guard bits. Corrections come from the function's slope, and coarse entries are then solved for exactly.
 
@@ -54,7 +58,7 @@ The input's top bits index the coarse table. The rest are cut into groups, each 
 - That check can't be skipped or fooled. If a listing is made, its tables, as the program reads and adds them, are less than one unit from the true value at every input. For `log2`, `exp2` and `sin`, the proof takes it as given that their 61-bit series are off by less than 20 in the last place, and are exact at the first input.
 - The checked outputs are the ones that those tables give, and the check finds fault only with an output that's wrong.
 - Each of those tables has as many entries as its split calls for, and each entry fits in its width. This too is by way of the check.
-- The winner is the smallest, at every width and for every `--tables` and `--word`. Take any split of the kind above, with the corrections that the slope gives it and any coarse table at all. If that has no more tables than you allowed and is right on every input, it's no smaller than the winner. Other corrections might do better, and the proof says nothing of them.
+- The winner is the smallest, at every width and for every `--tables` and `--word`. Take any split of the kind above, with the corrections that the slope gives it and any coarse table at all. If that keeps to your `--tables` and `--word`, and is right on every input, it's no smaller than the winner. Other corrections might do better, and the proof says nothing of them.
 - Apart from `--help`, a run that exits with 0 has printed all of that listing and nothing else, for the function and widths that it read from the command line. With `--outputs`, it has printed each input and its checked output, in order.
 
 The claims that say so are on `report` and `main` in src/main.stet, and in src/check.stet.
@@ -63,7 +67,10 @@ The claims that say so are on `report` and `main` in src/main.stet, and in src/c
 - That the series are that close. Each is compared, at all 2^20 inputs, with a 128-bit value that's worked out another way.
 - That the listing's words are true. test/reproduce.py runs the printed recipe itself, with its four English phrases put into Python. It compares the results with `--outputs`, and with its own values of the printed formula.
 - Writing the winner as text, and reading it back. The proof that it's the smallest stops at the design that's written, and the others start from the one that's read. The comparison above the listing is only tested too.
+- That the winner's own widths are whole words, as `--word` asks.
+- That a run with `--outputs` picks the same design as a run without it.
 - That the slope gives good corrections. test/smallest.sh compares the sizes with recorded ones, at up to 20 input bits.
 - Which of several designs with the same size wins. The search is compared with one that fits every split, at up to 10 input bits with two tables, and 5 with four.
 - That a design is always found, and passes the check. The tests ask for every function and pair of widths up to 8 input bits, and some wider ones. slow/every_width.sh asks for them all.
+- How long a run takes. test/many_tables.sh allows every number of tables in one hard case, and slow/all_tables.sh in many.
 - Reading the command line, and the exit codes.
