@@ -1,7 +1,7 @@
 # Notes
 
 ## Open questions about the spec
-- **May an output round up to the function's limit?** Today it may, as it's still within one unit. `sin 8 8` gives 256 at input 245, and `log2 8 8` at input 255, so a controller that keeps the result in a byte gets 0. `exp2` may likewise give 2. We could keep outputs below the limit, which may cost memory.
+- **May an output round up to the function's limit?** Today it may, as it's still within one unit. `sin 8 8` gives 256 at input 245, and `log2 8 8` at input 255, so a controller that keeps the result in a byte gets 0. `exp2` is allowed to give 2, though we have found no case. We could keep outputs below the limit, which may cost memory.
 - **May the outputs step backward?** Today they may, by one unit, as each can be rounded either way. `sqrt 8 8` gives 314 at input 127 and 313 at 128, which could upset a control loop or a search over the outputs. We could refuse such designs, which would often cost memory.
 - **Is an error of exactly one unit "within one unit"?** We take the stricter reading: the error is below one unit, so a true value that's a whole number of units comes out exactly.
 - **What does a width count?** We count the bits after the binary point, for both the input and the output. So a unit is 2^-output_bits, and an output of 1 or more needs bits before the point too.

@@ -46,7 +46,7 @@ At 20 input bits, a run takes about 100 MB. On four cores, it takes up to a seco
 
 ## On the controller
 - The recipe's `sum` needs OUTPUT_BITS + 2 + `guard_bits` bits, however narrow the entries are. Unsigned arithmetic of that width may wrap along the way.
-- An output can need more bits than OUTPUT_BITS, even for `sin` and `log2`, whose values are below 1. `sin 8 8` gives 256 for some inputs, which is 0 if you store it in a byte. `exp2` can likewise round up to 2.
+- An output can need more bits than OUTPUT_BITS, even for `sin` and `log2`, whose values are below 1. `sin 8 8` gives 256 for some inputs, which is 0 if you store it in a byte. Nothing stops `exp2` from rounding up to 2, either.
 
 ## What's tried
 The input's top bits index the coarse table. The rest are cut into groups, each with a correction table, and the lowest may be ignored. A correction table has a row for each value of some of the top bits, and stores only half of each row, as the other half mirrors it. The search covers every such split, with 0 to 7 guard bits. Corrections come from the function's slope, and coarse entries are then solved for exactly.
