@@ -80,6 +80,51 @@ test "--outputs prints what the printed tables give" with scenarios {
   })
 }
 
+// What --outputs prints for these outputs.
+fn numbered(outputs: [Int]) -> Text {
+  List.filled_by(outputs.size, input => "{input} {outputs[input]}\n").join("")
+}
+
+const sin_8_8_outputs = [
+  0, 2, 3, 5, 7, 8, 10, 11, 13, 14, 16, 17, 19, 21, 22, 24, 25, 26, 28, 29, 31, 33, 34, 36, 37, 39,
+  40, 42, 44, 45, 47, 48, 50, 51, 53, 54, 56, 58, 59, 61, 62, 64, 65, 67, 69, 70, 72, 73, 74, 76,
+  77, 79, 81, 82, 84, 85, 86, 87, 89, 90, 92, 94, 95, 97, 98, 99, 101, 102, 103, 105, 106, 108, 109,
+  111, 112, 114, 115, 116, 118, 119, 120, 122, 123, 125, 126, 127, 129, 130, 131, 132, 134, 135,
+  136, 138, 139, 141, 142, 143, 144, 146, 147, 148, 149, 151, 152, 154, 155, 156, 157, 159, 160,
+  161, 162, 163, 164, 166, 167, 168, 169, 171, 171, 173, 174, 175, 176, 178, 179, 180, 181, 182,
+  183, 184, 186, 186, 188, 188, 190, 190, 192, 192, 194, 195, 196, 197, 198, 198, 200, 200, 202,
+  203, 204, 205, 205, 206, 207, 208, 210, 210, 212, 212, 213, 214, 215, 215, 216, 217, 218, 218,
+  220, 220, 221, 222, 223, 223, 224, 225, 226, 226, 227, 228, 229, 229, 230, 231, 231, 232, 233,
+  233, 234, 235, 236, 236, 237, 237, 238, 238, 238, 239, 239, 240, 241, 242, 242, 243, 243, 243,
+  244, 244, 245, 245, 246, 246, 246, 247, 247, 248, 248, 249, 249, 250, 250, 250, 251, 251, 251,
+  252, 251, 252, 252, 252, 252, 252, 254, 254, 254, 254, 254, 255, 254, 255, 255, 255, 255, 255,
+  255, 255, 255, 255, 255, 255, 255, 255, 255, 255, 255, 255,
+]
+
+const exp2_7_4_outputs = [
+  16, 16, 16, 16, 16, 16, 16, 16, 17, 17, 17, 17, 17, 17, 17, 17, 18, 18, 18, 18, 18, 18, 18, 18,
+  19, 19, 19, 19, 19, 19, 19, 19, 19, 19, 19, 19, 19, 19, 19, 19, 20, 20, 20, 20, 20, 20, 20, 20,
+  21, 21, 21, 21, 21, 21, 21, 21, 22, 22, 22, 22, 22, 22, 22, 22, 22, 22, 22, 22, 23, 23, 23, 23,
+  24, 24, 24, 24, 24, 24, 24, 24, 25, 25, 25, 25, 25, 25, 25, 25, 26, 26, 26, 26, 27, 27, 27, 27,
+  27, 27, 27, 27, 28, 28, 28, 28, 29, 29, 29, 29, 29, 29, 29, 29, 30, 30, 30, 30, 30, 30, 30, 30,
+  31, 31, 31, 31, 31, 31, 31, 31,
+]
+
+test "the top of a curve stays below the function's limit" with scenarios {
+  with_tool(() => {
+    expect run_command("log2 8 8 --outputs").stdout.lines()[255] == "255 255"
+    expect run_command("sin 8 8 --outputs") == CommandResult { stdout: numbered(sin_8_8_outputs) }
+    expect run_command("exp2 7 4 --tables 2 --outputs")
+      == CommandResult { stdout: numbered(exp2_7_4_outputs) }
+  })
+}
+
+test "a function that has no limit keeps its highest output" with scenarios {
+  with_tool(() => {
+    expect run_command("recip 6 6 --outputs").stdout.lines()[0] == "0 64"
+  })
+}
+
 // slow/every_width.sh does this for the wider inputs too.
 test "there's a design for every function and pair of widths, up to 8 input bits" {
   function = each(Function.all)
