@@ -6,7 +6,7 @@ import ./design { Design, WordBits }
 import ./fit { Samples }
 import ./listing
 import ./search { TableCount }
-import ./target { Function, InputBits, OutputBits, Target, is_within_one_unit }
+import ./target { Function, InputBits, OutputBits, Target, is_below_limit, is_within_one_unit }
 
 // Replaces a function's table with a few small ones whose entries are added.
 data Options {
@@ -50,13 +50,22 @@ fn report(target: Target, options: Options) -> Text {
     }
   }
 
+  // They never reach the function's limit.
+  claim if not options.outputs {
+    every input in 0..1 << target.input_bits {
+      is_below_limit(target, listing.read(result).1.output(input))
+    }
+  }
+
   // Each of those tables has the right number of entries, and they fit in its printed width.
   claim if not options.outputs { listing.read(result).1.has_true_sizes() }
 
-  // With --outputs, the lines have the outputs that passed the check.
+  // With --outputs, the lines have the outputs that passed the check, and those are below it too.
   claim if options.outputs {
     any check.checked_listing(checked, _) returned outputs {
-      checked == target and result == output_lines(outputs)
+      checked == target
+        and result == output_lines(outputs)
+        and every output in outputs { is_below_limit(target, output) }
     }
   }
 

@@ -119,6 +119,19 @@ test "the top of a curve stays below the function's limit" with scenarios {
   })
 }
 
+test "no output reaches the limit, whatever the widths and options" {
+  (function, limit) = each((Function.sin, 1), (Function.log2, 1), (Function.exp2, 2))
+  (tables, word) = each((1, 1), (2, 1), (4, 1), (4, 8))
+  for input_bits in 1..=8 {
+    for output_bits in 1..=10 {
+      options = Options { function, input_bits, output_bits, tables, word, outputs: true }
+      for line in report(Target { function, input_bits, output_bits }, options).lines() {
+        expect line.cut(' ').1?.to_int() is some(output) and output < limit << output_bits
+      }
+    }
+  }
+}
+
 test "a function that has no limit keeps its highest output" with scenarios {
   with_tool(() => {
     expect run_command("recip 6 6 --outputs").stdout.lines()[0] == "0 64"

@@ -74,6 +74,16 @@ spec fn surrounds(target: Target, input: Int, below: Int, above: Int, value: Int
   below * unit <= value - series.max_error and value + series.max_error <= above * unit
 }
 
+// Says that y stands for less than 1 for a sine or a logarithm, and less than 2 for a power of two,
+// as their true values do. So it fits in the bits that those values need.
+pub spec fn is_below_limit(target: Target, y: Int) -> Bool {
+  match target.function {
+    :log2 | :sin => y < 1 << target.output_bits
+    :exp2 => y < 2 << target.output_bits
+    :recip | :sqrt | :rsqrt | :cbrt => true
+  }
+}
+
 pub fn Target.reference(self, input: Int) -> Reference {
   require 0 <= input < @input_count()
   claim is_within_one_unit(self, input, result.floor)
