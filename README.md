@@ -13,6 +13,7 @@ That prints the best design for each number of tables, a recipe for using the ta
     ...
     function=recip input_bits=6 output_bits=6
     guard_bits=0 offset=32 corrections=subtracted
+    cap=none
 
     coarse index_bits=4 entries=16 width=5 size=80
       30, 26, 23, 20, 18, 15, 13, 11,
@@ -46,7 +47,7 @@ At 20 input bits, a run takes about 100 MB. On four cores, it takes up to a seco
 
 ## On the controller
 - The recipe's `sum` needs OUTPUT_BITS + 2 + `guard_bits` bits, however narrow the entries are. Unsigned arithmetic of that width may wrap along the way.
-- An output can need more bits than OUTPUT_BITS, even for `sin` and `log2`, whose values are below 1. `sin 8 8` gives 256 for some inputs, which is 0 if you store it in a byte. Nothing stops `exp2` from rounding up to 2, either.
+- No output of `sin` or `log2` reaches 2^OUTPUT_BITS, and none of `exp2` reaches twice that. If the tables would reach that limit at some input, `cap` is the limit less one, and the recipe ends with one comparison. `sin 8 8` has `cap=255`. Otherwise it's `none`, as it always is for the other four functions.
 
 ## What's tried
 The input's top bits index the coarse table. The rest are cut into groups, each with a correction table, and the lowest may be ignored. A correction table has a row for each value of some of the top bits, and stores only half of each row, as the other half mirrors it. The search covers every such split, with 0 to 7 guard bits. Corrections come from the function's slope, and coarse entries are then solved for exactly.

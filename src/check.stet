@@ -1,60 +1,74 @@
 // The last word on a design. It shares nothing with the search but the references.
-import ./design { Design }
 import ./listing
-import ./target { Target, has_no_gaps, is_within_one_unit }
+import ./recipe { Recipe }
+import ./target { Target, has_no_gaps, is_below_limit, is_within_one_unit }
 
-// An input whose output is a unit or more from the true value.
+// An input whose output is a unit or more from the true value, or reaches the limit.
 pub data WrongOutput { input: Int, output: Int }
 
 // A listing for another function, or for other widths.
 pub data WrongTarget {}
 
-// Checks the design that a listing describes, from its text alone, and returns the outputs.
+// Checks the recipe that a listing describes, from its text alone, and returns the outputs.
 pub fn checked_listing(target: Target, text: Str) -> List<Int> {
   claim if succeeds { result.size == 1 << target.input_bits }
   claim if succeeds {
     every input, output in result {
-      output == listing.read(text).1.output(input) and is_within_one_unit(target, input, output)
+      output == listing.read(text).1.output(input) and passes(target, listing.read(text).1, input)
     }
   }
 
-  (printed_target, design) = listing.read(text)
+  (printed_target, recipe) = listing.read(text)
   if printed_target != target { fail WrongTarget {} }
-  checked_outputs(target, design)
+  checked_outputs(target, recipe)
+}
+
+// All that's asked of a recipe at one input.
+pub spec fn passes(target: Target, recipe: Recipe, input: Int) -> Bool {
+  is_within_one_unit(target, input, recipe.design.exact_output(input))
+    and is_within_one_unit(target, input, recipe.output(input))
+    and is_below_limit(target, recipe.output(input))
 }
 
 // Tries every input, and returns the outputs. Fails at the first that's wrong.
-pub fn checked_outputs(target: Target, design: Design) -> List<Int> {
-  require design.split.input_bits == target.input_bits
+pub fn checked_outputs(target: Target, recipe: Recipe) -> List<Int> {
+  require recipe.design.split.input_bits == target.input_bits
   claim if succeeds { result.size == 1 << target.input_bits }
   claim if succeeds {
     every input, output in result {
-      output == design.output(input) and is_within_one_unit(target, input, output)
+      output == recipe.output(input) and passes(target, recipe, input)
     }
   }
 
-  // Only a wrong design is refused.
+  // Only a wrong recipe is refused.
   claim if fails {
-    any input in 0..1 << target.input_bits {
-      not is_within_one_unit(target, input, design.output(input))
-    }
+    any input in 0..1 << target.input_bits { not passes(target, recipe, input) }
   }
 
   var outputs = List<Int>()
   for input in 0..target.input_count() {
-    output = design.output(input)
-    reference = target.reference(input)
-    if output != reference.floor and output != reference.ceiling {
-      // If it were right, the wrong output just below the reference would be right too.
-      proof has_no_gaps(target, input, output, reference.floor - 1, reference.floor)
-
-      // Or else the one just above would.
-      proof has_no_gaps(target, input, reference.ceiling, reference.ceiling + 1, output)
-      fail WrongOutput { input, output }
-    }
-
+    uncapped = recipe.design.output(input)
+    check_accuracy(target, input, uncapped)
+    output = recipe.capped(uncapped)
+    if output != uncapped { check_accuracy(target, input, output) }
+    if target.limit() is some(limit) and output >= limit { fail WrongOutput { input, output } }
     outputs.push(output)
   }
 
   outputs
+}
+
+fn check_accuracy(target: Target, input: Int, output: Int) {
+  proved require 0 <= input < 1 << target.input_bits
+  claim succeeds == is_within_one_unit(target, input, output)
+
+  reference = target.reference(input)
+  if output != reference.floor and output != reference.ceiling {
+    // If it were right, the wrong output just below the reference would be right too.
+    proof has_no_gaps(target, input, output, reference.floor - 1, reference.floor)
+
+    // Or else the one just above would.
+    proof has_no_gaps(target, input, reference.ceiling, reference.ceiling + 1, output)
+    fail WrongOutput { input, output }
+  }
 }

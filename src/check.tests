@@ -1,17 +1,19 @@
-import ./design { Split, Table }
+import ./design { Design, Split, Table }
 import ./target { Function }
 
 // The true values are 256, 204.8, 170.67 and 146.29.
 const recip = Target { function: :recip, input_bits: 2, output_bits: 8 }
 
-fn full_table(entries: [Int]) -> Design {
-  Design {
+fn full_table(entries: [Int], cap: Int? = none) -> Recipe {
+  design = Design {
     split: Split { input_bits: 2, coarse_bits: 2, guard_bits: 0, groups: [] },
     offset: 0,
     subtracts: true,
     coarse: Table { width: 9, entries },
     corrections: [],
   }
+
+  Recipe { design, cap }
 }
 
 test "an output may be rounded either way" {
@@ -77,4 +79,28 @@ test "a listing is judged by what it says" {
   }
 
   expect checked_listing(recip, text.replace("recip", "sqrt")) fails WrongTarget {}
+}
+
+// The true values are 0, 0.77, 1.41 and 1.85, and the limit is 2.
+const sine = Target { function: :sin, input_bits: 2, output_bits: 1 }
+
+test "a listing that reaches the limit is refused, unless its cap prevents that" {
+  text = listing.text(sine, full_table([0, 1, 1, 2], 1))
+  expect checked_listing(sine, text) == [0, 1, 1, 1]
+  expect checked_listing(sine, text.replace("cap=1", each("cap=2", "cap=none"))) fails WrongOutput {
+    input: 3,
+    output: 2,
+  }
+}
+
+test "an output has to be right both before the cap and after it" {
+  expect checked_outputs(sine, full_table([0, 1, 1, 3], 1)) fails WrongOutput {
+    input: 3,
+    output: 3,
+  }
+
+  expect checked_outputs(sine, full_table([0, 1, 1, 2], 0)) fails WrongOutput {
+    input: 2,
+    output: 0,
+  }
 }

@@ -114,7 +114,7 @@ pub spec fn Design.is_right_for(self, target: Target) -> Bool {
   }
 }
 
-// The listing's recipe, in arithmetic that can't overflow.
+// The listing's recipe up to the cap, in arithmetic that can't overflow.
 pub spec fn Design.exact_output(self, input: Int) -> Int {
   base =
     @offset + (@coarse.entries.get(input >> max(@split.input_bits - @split.coarse_bits, 0)) else 0)
@@ -138,7 +138,7 @@ pub spec fn Design.corrections_at(self, input: Int, count: Int) -> Int {
   @corrections_at(input, count - 1) + if @subtracts { -t } else { t }
 }
 
-// Does what the controller will do, with only lookups, additions and operations on bits.
+// Does what the controller will do before any cap, with only lookups, additions and bit operations.
 pub fn Design.output(self, input: Int) -> Int {
   claim result == @exact_output(input)
 

@@ -1,4 +1,5 @@
 import ./check
+import ./recipe { Recipe }
 import ./target { Function }
 
 type Few = Int where 0 <= it <= 7
@@ -63,7 +64,7 @@ test "a split fits exactly when some coarse table passes the check" (
   fitted = samples.fit(split)
   expect (fitted is not none) == has_coarse_table(samples, split)
   if fitted is some(design) {
-    _ = check.checked_outputs(target, design)
+    _ = check.checked_outputs(target, Recipe(target, design))
 
     // The claims about rivals would say nothing if a real design didn't count as one.
     claim samples.is_rival(design)
@@ -84,7 +85,7 @@ test "a bipartite reciprocal fits, but not with one row of corrections" {
   }
 
   design = samples.fit(split) else panic("it should fit")
-  _ = check.checked_outputs(target, design)
+  _ = check.checked_outputs(target, Recipe(target, design))
   expect design.size() == 256 * 13 + 256 * 5
   expect samples.fit(Split { ..split, groups: [Group { bits: 4, shift: 0, row_bits: 0 }] }) is none
 }
@@ -92,5 +93,6 @@ test "a bipartite reciprocal fits, but not with one row of corrections" {
 test "the full table always fits" {
   target = Target { function: each(Function.all), input_bits: 4, output_bits: each(1, 4, 32) }
   split = Split { input_bits: 4, coarse_bits: 4, guard_bits: 0, groups: [] }
-  _ = check.checked_outputs(target, Samples(target).fit(split) else panic("it should fit"))
+  design = Samples(target).fit(split) else panic("it should fit")
+  _ = check.checked_outputs(target, Recipe(target, design))
 }

@@ -1,12 +1,13 @@
 // The printed form of a design. It can be read back, so that what's checked is what's printed.
 import scan { Comments, Scanner }
 import ./design { BitCount, Design, Group, GuardBits, Split, Table }
+import ./recipe { Recipe }
 import ./target { Function, InputBits, OutputBits, Target }
 
 const entries_per_line = 8
 
-// This has to say what `Design.output` does.
-const recipe = """
+// This has to say what `Recipe.output` does.
+const steps = """
   # To work out y from i, where ~t is -t - 1:
   #   sum = offset + coarse[i >> (input_bits - index_bits)]
   #   for each correction table:
@@ -16,17 +17,20 @@ const recipe = """
   #     t = table[row + column - half] if column >= half else ~table[row + half - 1 - column]
   #     sum = sum + t if corrections are added, or sum - t if they're subtracted
   #   y = sum >> guard_bits
+  #   y = min(y, cap) if there is a cap
   """
 
-pub fn text(target: Target, design: Design) -> Text {
+pub fn text(target: Target, recipe: Recipe) -> Text {
   function = target.function
+  design = recipe.design
   split = design.split
   var out = """
     # y / 2^{target.output_bits} is {function.formula}, where x = {function.start} + i / 2^{target.input_bits}. Sizes are in bits.
-    {recipe}
+    {steps}
 
     function={function.name} input_bits={target.input_bits} output_bits={target.output_bits}
     guard_bits={split.guard_bits} offset={design.offset} corrections={if design.subtracts { "subtracted" } else { "added" }}
+    cap={if recipe.cap is some(cap) { "{cap}" } else { "none" }}
 
     """
 
@@ -53,8 +57,8 @@ fn add_table(edit out: Text, values: Table) {
 }
 
 // Reads what `text` wrote. It fails if a size is misstated, or an entry doesn't fit its width.
-pub fn read(listing: Str) -> (Target, Design) {
-  claim if succeeds { result.1.has_true_sizes() }
+pub fn read(listing: Str) -> (Target, Recipe) {
+  claim if succeeds { result.1.design.has_true_sizes() }
 
   var scanner = scan.new(listing, Comments { line: "#" })
   target = read_target(edit scanner)
@@ -63,6 +67,8 @@ pub fn read(listing: Str) -> (Target, Design) {
   scanner.expect_token("corrections=")
   subtracts = scanner.eat("subtracted")
   if not subtracts { scanner.expect_token("added") }
+  scanner.expect_token("cap=")
+  cap = if scanner.eat("none") { none } else { read_number(edit scanner) }
 
   scanner.expect_token("coarse")
   coarse_bits = read_bit_count(edit scanner, "index_bits", target.input_bits)
@@ -79,7 +85,7 @@ pub fn read(listing: Str) -> (Target, Design) {
   scanner.expect_token("total")
   expect_field(edit scanner, "size", design.size())
   scanner.expect_end()
-  (target, design)
+  (target, Recipe { design, cap })
 }
 
 fn read_target(edit scanner: Scanner) -> Target {

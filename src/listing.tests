@@ -2,8 +2,8 @@ import ./search
 
 const recip = Target { function: :recip, input_bits: 4, output_bits: 8 }
 
-fn small_design() -> Design {
-  Design {
+fn small_recipe() -> Recipe {
+  design = Design {
     split: Split {
       input_bits: 4,
       coarse_bits: 1,
@@ -15,15 +15,18 @@ fn small_design() -> Design {
     coarse: Table { width: 5, entries: [0, 30] },
     corrections: [Table { width: 3, entries: [1, 4, 2, 7] }],
   }
+
+  Recipe { design, cap: 200 }
 }
 
 test "a listing has each table and its size" {
-  expect text(recip, small_design()) == """
+  expect text(recip, small_recipe()) == """
     # y / 2^8 is 1/x, where x = 1 + i / 2^4. Sizes are in bits.
-    {recipe}
+    {steps}
 
     function=recip input_bits=4 output_bits=8
     guard_bits=2 offset=-100 corrections=subtracted
+    cap=200
 
     coarse index_bits=1 entries=2 width=5 size=10
        0, 30,
@@ -35,7 +38,7 @@ test "a listing has each table and its size" {
 
     """
 
-  expect read(text(recip, small_design())) == (recip, small_design())
+  expect read(text(recip, small_recipe())) == (recip, small_recipe())
 }
 
 test "each finalist reads back as it was" {
@@ -46,7 +49,8 @@ test "each finalist reads back as it was" {
   }
 
   for design in search.finalists(target, 3) {
-    expect read(text(target, design)) == (target, design)
+    recipe = Recipe(target, design)
+    expect read(text(target, recipe)) == (target, recipe)
   }
 }
 
@@ -62,11 +66,11 @@ test "a listing that misstates its memory is refused" {
     ("size=22", "size=21"),
   )
 
-  expect read(text(recip, small_design()).replace(right, wrong)) fails scan.ParseError { .. }
+  expect read(text(recip, small_recipe()).replace(right, wrong)) fails scan.ParseError { .. }
 }
 
 test "a damaged listing is read or refused, with no panic" (position: u16, new_byte: u8) {
-  var bytes = text(recip, small_design()).into_bytes()
-  bytes[bytes.size - 1 - Int(position) % 256] = new_byte % 128
+  var bytes = text(recip, small_recipe()).into_bytes()
+  bytes[bytes.size - 1 - Int(position) % 320] = new_byte % 128
   _ = read(bytes.utf8() else panic("it's ASCII")) catch _ { return }
 }

@@ -5,6 +5,7 @@ import ./comparison
 import ./design { Design, WordBits }
 import ./fit { Samples }
 import ./listing
+import ./recipe { Recipe }
 import ./search { TableCount }
 import ./target { Function, InputBits, OutputBits, Target, is_below_limit, is_within_one_unit }
 
@@ -50,6 +51,9 @@ fn report(target: Target, options: Options) -> Text {
     }
   }
 
+  // They're right before the cap too, so it hides no fault.
+  claim if not options.outputs { listing.read(result).1.design.is_right_for(target) }
+
   // They never reach the function's limit.
   claim if not options.outputs {
     every input in 0..1 << target.input_bits {
@@ -58,7 +62,7 @@ fn report(target: Target, options: Options) -> Text {
   }
 
   // Each of those tables has the right number of entries, and they fit in its printed width.
-  claim if not options.outputs { listing.read(result).1.has_true_sizes() }
+  claim if not options.outputs { listing.read(result).1.design.has_true_sizes() }
 
   // With --outputs, the lines have the outputs that passed the check, and those are below it too.
   claim if options.outputs {
@@ -69,21 +73,21 @@ fn report(target: Target, options: Options) -> Text {
     }
   }
 
-  // No design that could have been chosen, and is right on every input, is smaller than the one
-  // that's listed.
+  // No design that could have been chosen, and is right on every input with no cap, is smaller than
+  // the one that's listed.
   claim before listing.text(_, listed) {
-    listed.corrections.size < options.tables and every rival: Design {
+    listed.design.corrections.size < options.tables and every rival: Design {
       if Samples(target, options.word).is_tried(rival)
           and rival.corrections.size < options.tables
           and rival.is_right_for(target) {
-        listed.exact_size() <= rival.exact_size()
+        listed.design.exact_size() <= rival.exact_size()
       }
     }
   }
 
   finalists = search.finalists(target, options.tables, options.word)
   winner = finalists.last() else panic("a single table always fits")
-  text = "{comparison.text(finalists)}\n{listing.text(target, winner)}"
+  text = "{comparison.text(finalists)}\n{listing.text(target, Recipe(target, winner))}"
   outputs = check.checked_listing(target, text) catch e {
     panic("the winner failed its check: {e}")
   }

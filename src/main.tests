@@ -28,9 +28,11 @@ test "prints README.md's example, word for word" with scenarios {
       #     t = table[row + column - half] if column >= half else ~table[row + half - 1 - column]
       #     sum = sum + t if corrections are added, or sum - t if they're subtracted
       #   y = sum >> guard_bits
+      #   y = min(y, cap) if there is a cap
 
       function=recip input_bits=6 output_bits=6
       guard_bits=0 offset=32 corrections=subtracted
+      cap=none
 
       coarse index_bits=4 entries=16 width=5 size=80
         30, 26, 23, 20, 18, 15, 13, 11,
@@ -65,7 +67,7 @@ test "prints the comparison, and then the smallest design" with scenarios {
 
 test "--word counts memory in whole words" with scenarios {
   with_tool(() => {
-    (_, design) = listing.read(run_command("recip 8 8 -w 8").stdout)
+    design = listing.read(run_command("recip 8 8 -w 8").stdout).1.design
     expect design.coarse.width == 8 and design.corrections.all(part => part.width == 8)
     expect refusal("recip 8 8 --word {each(0, 33)}")
       == "smalltables: --word: has to be from 1 to 32 (see --help)"
@@ -74,8 +76,8 @@ test "--word counts memory in whole words" with scenarios {
 
 test "--outputs prints what the printed tables give" with scenarios {
   with_tool(() => {
-    (_, design) = listing.read(run_command("rsqrt 6 7").stdout)
-    expected = List.filled_by(64, input => "{input} {design.output(input)}\n").join("")
+    (_, recipe) = listing.read(run_command("rsqrt 6 7").stdout)
+    expected = List.filled_by(64, input => "{input} {recipe.output(input)}\n").join("")
     expect run_command("rsqrt 6 7 --outputs") == CommandResult { stdout: expected }
   })
 }

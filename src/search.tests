@@ -1,4 +1,5 @@
 import ./check
+import ./recipe { Recipe }
 import ./target { Function }
 
 test "each finalist passes the check, and has more tables and less memory than the last" {
@@ -11,7 +12,7 @@ test "each finalist passes the check, and has more tables and less memory than t
   designs = finalists(target, 3)
   expect designs[0].corrections.is_empty()
   for index, design in designs {
-    _ = check.checked_outputs(target, design)
+    _ = check.checked_outputs(target, Recipe(target, design))
     expect design.corrections.size < 3
     if index > 0 {
       expect design.size() < designs[index - 1].size()

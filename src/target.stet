@@ -31,6 +31,15 @@ pub data Reference { floor: Int, ceiling: Int }
 
 pub fn Target.input_count(self) -> Size { 1 << @input_bits }
 
+// Returns the number that every output has to be below, if the function has one.
+pub fn Target.limit(self) -> Int? {
+  match @function {
+    :log2 | :sin => 1 << @output_bits
+    :exp2 => 2 << @output_bits
+    :recip | :sqrt | :rsqrt | :cbrt => none
+  }
+}
+
 // Returns the value in output units, roughly. It may guide a search, but never judges an output.
 pub fn Target.estimate(self, input: Int) -> F64 {
   x = F64(@function.start) + F64(input) / F64(@input_count())

@@ -2,8 +2,9 @@
 """Uses the built program's tables as a stranger would, by following the recipe in the listing.
 
 The recipe's own lines are run as Python, and the true values are those of the formula above it. For
-each case, the outputs have to be those that the program checked, and less than one unit from the
-true values. The sizes have to be true too. Nothing here is shared with the program.
+each case, the outputs have to be those that the program checked, less than one unit from the
+true values, and below any limit. The sizes have to be true too. Nothing here is shared with the
+program.
 Cases that are given as arguments replace those below.
 """
 import math
@@ -27,6 +28,12 @@ CASES = [
     "sin 12 14",
     "sqrt 16 14 --tables 6",
     "recip 20 20",
+    "sin 8 8",
+    "log2 8 8",
+    "log2 6 8 --tables 3",
+    "exp2 7 4 --tables 2",
+    "sin 16 1",
+    "sin 18 32",
 ]
 
 # What README.md promises: each function's formula, and where x starts.
@@ -39,6 +46,9 @@ FUNCTIONS = {
     "exp2": ("2^x", 0),
     "sin": ("sin(x pi / 2)", 0),
 }
+
+# The values that these functions stay below, and so their outputs have to.
+LIMITS = {"log2": 1, "exp2": 2, "sin": 1}
 
 # These formulas are x^(p/q).
 POWERS = {"1/x": (-1, 1), "sqrt(x)": (1, 2), "1/sqrt(x)": (-1, 2), "cbrt(x)": (1, 3)}
@@ -67,6 +77,7 @@ PHRASES = {
     "for each correction table:": "for row_bits, group_bits, shift, table in correction_tables:",
     "if corrections are added, or": "if corrections == 'added' else",
     "if they're subtracted": "if corrections == 'subtracted' else None",
+    "if there is a cap": "if cap != 'none' else y",
 }
 
 
@@ -149,6 +160,7 @@ def check(case):
         y = output(i)
         assert line == f"{i} {y}", (case, i)
         assert is_within_one_unit(formula, (int(start) << n) + i, n, m, y), (case, i)
+        assert function not in LIMITS or y < LIMITS[function] << m, (case, i)
 
 
 if __name__ == "__main__":

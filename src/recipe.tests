@@ -1,0 +1,34 @@
+import ./design { Split, Table }
+import ./target { Function }
+
+// The recipe for a single table, with two input bits, three output bits and one guard bit.
+fn recipe_for(function: Function, sums: [Int]) -> Recipe {
+  design = Design {
+    split: Split { input_bits: 2, coarse_bits: 2, guard_bits: 1, groups: [] },
+    offset: 0,
+    subtracts: false,
+    coarse: Table { width: 8, entries: sums },
+    corrections: [],
+  }
+
+  Recipe(Target { function, input_bits: 2, output_bits: 3 }, design)
+}
+
+test "there's a cap only if an output would reach the limit, wherever that is" {
+  (function, limit) = each((Function.sin, 8), (Function.log2, 8), (Function.exp2, 16))
+  input = each(0..4)
+  var sums = [0; 4]
+  sums[input] = 2 * limit - 1
+  expect recipe_for(function, sums).cap is none
+  sums[input] += 1
+  expect recipe_for(function, sums).cap == limit - 1
+}
+
+test "the other functions never have a cap" {
+  expect recipe_for(each(:recip, :sqrt, :rsqrt, :cbrt), [16, 32, 64, 128]).cap is none
+}
+
+test "a cap changes only the outputs above it" {
+  recipe = recipe_for(:sin, [0, 13, 15, 16])
+  expect List.filled_by(4, input => recipe.output(input)) == [0, 6, 7, 7]
+}
