@@ -48,6 +48,7 @@ At 20 input bits, a run takes about 100 MB. On four cores, it takes up to a seco
 ## On the controller
 - The recipe's `sum` needs OUTPUT_BITS + 2 + `guard_bits` bits, however narrow the entries are. Unsigned arithmetic of that width may wrap along the way.
 - No output of `sin` or `log2` reaches 2^OUTPUT_BITS, and none of `exp2` reaches twice that. If the tables would reach that limit at some input, `cap` is the limit less one, and the recipe ends with one comparison. `sin 8 8` has `cap=255`. Otherwise it's `none`, as it always is for the other four functions.
+- **Outputs may step backward by one unit,** since each can be rounded either way and the least memory comes first. `sqrt 8 8` gives 314 at input 127 and 313 at 128. That could upset a control loop, or a search over the outputs.
 
 ## What's tried
 The input's top bits index the coarse table. The rest are cut into groups, each with a correction table, and the lowest may be ignored. A correction table has a row for each value of some of the top bits, and stores only half of each row, as the other half mirrors it. The search covers every such split, with 0 to 7 guard bits. Corrections come from the function's slope, and coarse entries are then solved for exactly.
