@@ -13,7 +13,7 @@ That prints the best design for each number of tables, a recipe for using the ta
     ...
     function=recip input_bits=6 output_bits=6
     guard_bits=0 offset=32 corrections=subtracted
-    cap=none
+    sum_bits=7 y_bits=7 cap=none
 
     coarse index_bits=4 entries=16 width=5 size=80
       30, 26, 23, 20, 18, 15, 13, 11,
@@ -46,8 +46,11 @@ It exits with 2 for a wrong command line, and 1 if the tables or outputs can't b
 At 20 input bits, a run takes about 100 MB. On four cores, it takes up to a second with four tables, and up to about half a minute however many you allow.
 
 ## On the controller
-- The recipe's `sum` needs OUTPUT_BITS + 2 + `guard_bits` bits, however narrow the entries are. Unsigned arithmetic of that width may wrap along the way.
-- No output of `sin` or `log2` reaches 2^OUTPUT_BITS, and none of `exp2` reaches twice that. If the tables would reach that limit at some input, `cap` is the limit less one, and the recipe ends with one comparison. `sin 8 8` has `cap=255`. Otherwise it's `none`, as it always is for the other four functions.
+The listing gives the widths that you need. For `sin 8 8` it says `sum_bits=10 y_bits=8 cap=255`.
+- `sum_bits` is the fewest bits that hold every input's finished sum, before the guard bits are dropped. The recipe's `sum` needs that many, however narrow the entries are, so widen an entry before you take `~` of it. The sum may be unsigned, and wrap along the way.
+- `y_bits` is the fewest bits that hold every output, after the cap. It can be more than OUTPUT_BITS, as `recip 6 6` gives 64 at input 0.
+- No output of `sin` or `log2` reaches 2^OUTPUT_BITS, and none of `exp2` reaches twice that. If the tables would reach that limit at some input, `cap` is the limit less one, and the recipe ends with one comparison. Otherwise it's `none`, as it always is for the other four functions.
+- **Apply the cap before you narrow the result to `y_bits`.** Until then, `sin 8 8` can have 256, which is 0 in a byte.
 - **Outputs may step backward by one unit,** since each can be rounded either way and the least memory comes first. `sqrt 8 8` gives 314 at input 127 and 313 at 128. That could upset a control loop, or a search over the outputs.
 
 ## What's tried

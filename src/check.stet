@@ -1,10 +1,13 @@
 // The last word on a design. It shares nothing with the search but the references.
 import ./listing
-import ./recipe { Recipe }
+import ./recipe { Recipe, Width }
 import ./target { Target, has_no_gaps, is_below_limit, is_within_one_unit }
 
 // An input whose output is a unit or more from the true value, or reaches the limit.
 pub data WrongOutput { input: Int, output: Int }
+
+// An input whose sum or output doesn't fit in the width that's given for it.
+pub data TooNarrow { input: Int }
 
 // A listing for another function, or for other widths.
 pub data WrongTarget {}
@@ -28,6 +31,7 @@ pub spec fn passes(target: Target, recipe: Recipe, input: Int) -> Bool {
   is_within_one_unit(target, input, recipe.design.exact_output(input))
     and is_within_one_unit(target, input, recipe.output(input))
     and is_below_limit(target, recipe.output(input))
+    and recipe.is_wide_enough(input)
 }
 
 // Tries every input, and returns the outputs. Fails at the first that's wrong.
@@ -47,16 +51,23 @@ pub fn checked_outputs(target: Target, recipe: Recipe) -> List<Int> {
 
   var outputs = List<Int>()
   for input in 0..target.input_count() {
-    uncapped = recipe.design.output(input)
+    sum = recipe.design.sum(input)
+    uncapped = sum >> recipe.design.split.guard_bits
     check_accuracy(target, input, uncapped)
     output = recipe.capped(uncapped)
     if output != uncapped { check_accuracy(target, input, output) }
     if target.limit() is some(limit) and output >= limit { fail WrongOutput { input, output } }
+    if not fits(sum, recipe.sum_bits) or not fits(output, recipe.y_bits) {
+      fail TooNarrow { input }
+    }
+
     outputs.push(output)
   }
 
   outputs
 }
+
+fn fits(number: Int, width: Width) -> Bool { number >= 0 and number.bit_width() <= width }
 
 fn check_accuracy(target: Target, input: Int, output: Int) {
   proved require 0 <= input < 1 << target.input_bits

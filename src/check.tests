@@ -13,7 +13,7 @@ fn full_table(entries: [Int], cap: Int? = none) -> Recipe {
     corrections: [],
   }
 
-  Recipe { design, cap }
+  Recipe { design, sum_bits: 9, y_bits: 9, cap }
 }
 
 test "an output may be rounded either way" {
@@ -103,4 +103,14 @@ test "an output has to be right both before the cap and after it" {
     input: 2,
     output: 0,
   }
+}
+
+test "a listing whose widths are too narrow is refused" {
+  text = listing.text(sine, Recipe { ..full_table([0, 1, 1, 2], 1), sum_bits: 2, y_bits: 1 })
+  expect checked_listing(sine, text) == [0, 1, 1, 1]
+  expect checked_listing(sine, text.replace("sum_bits=2", "sum_bits=1")) fails TooNarrow {
+    input: 3,
+  }
+
+  expect checked_listing(sine, text.replace("y_bits=1", "y_bits=0")) fails TooNarrow { input: 1 }
 }

@@ -115,10 +115,12 @@ pub spec fn Design.is_right_for(self, target: Target) -> Bool {
 }
 
 // The listing's recipe up to the cap, in arithmetic that can't overflow.
-pub spec fn Design.exact_output(self, input: Int) -> Int {
+pub spec fn Design.exact_output(self, input: Int) -> Int { @exact_sum(input) >> @split.guard_bits }
+
+pub spec fn Design.exact_sum(self, input: Int) -> Int {
   base =
     @offset + (@coarse.entries.get(input >> max(@split.input_bits - @split.coarse_bits, 0)) else 0)
-  (base + @corrections_at(input, @corrections.size)) >> @split.guard_bits
+  base + @corrections_at(input, @corrections.size)
 }
 
 // What the first `count` correction tables add to the sum.
@@ -142,6 +144,13 @@ pub spec fn Design.corrections_at(self, input: Int, count: Int) -> Int {
 pub fn Design.output(self, input: Int) -> Int {
   claim result == @exact_output(input)
 
+  @sum(input) >> @split.guard_bits
+}
+
+// Returns the finished sum, which still has its guard bits.
+pub fn Design.sum(self, input: Int) -> Int {
+  claim result == @exact_sum(input)
+
   var correction = 0
   for index, group in @split.groups {
     invariant @corrections_at(input, index) == if @subtracts { -correction } else { correction }
@@ -161,6 +170,5 @@ pub fn Design.output(self, input: Int) -> Int {
   }
 
   base = @offset + @coarse.entries[input >> @split.cell_bits()]
-  sum = if @subtracts { base - correction } else { base + correction }
-  sum >> @split.guard_bits
+  if @subtracts { base - correction } else { base + correction }
 }

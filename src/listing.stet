@@ -1,7 +1,7 @@
 // The printed form of a design. It can be read back, so that what's checked is what's printed.
 import scan { Comments, Scanner }
 import ./design { BitCount, Design, Group, GuardBits, Split, Table }
-import ./recipe { Recipe }
+import ./recipe { Recipe, Width }
 import ./target { Function, InputBits, OutputBits, Target }
 
 const entries_per_line = 8
@@ -18,6 +18,7 @@ const steps = """
   #     sum = sum + t if corrections are added, or sum - t if they're subtracted
   #   y = sum >> guard_bits
   #   y = min(y, cap) if there is a cap
+  # sum may be unsigned, with sum_bits bits, and wrap along the way. y fits in y_bits bits.
   """
 
 pub fn text(target: Target, recipe: Recipe) -> Text {
@@ -30,7 +31,7 @@ pub fn text(target: Target, recipe: Recipe) -> Text {
 
     function={function.name} input_bits={target.input_bits} output_bits={target.output_bits}
     guard_bits={split.guard_bits} offset={design.offset} corrections={if design.subtracts { "subtracted" } else { "added" }}
-    cap={if recipe.cap is some(cap) { "{cap}" } else { "none" }}
+    sum_bits={recipe.sum_bits} y_bits={recipe.y_bits} cap={if recipe.cap is some(cap) { "{cap}" } else { "none" }}
 
     """
 
@@ -67,6 +68,8 @@ pub fn read(listing: Str) -> (Target, Recipe) {
   scanner.expect_token("corrections=")
   subtracts = scanner.eat("subtracted")
   if not subtracts { scanner.expect_token("added") }
+  sum_bits = Width.of(read_field(edit scanner, "sum_bits")) else fail out_of_range(scanner)
+  y_bits = Width.of(read_field(edit scanner, "y_bits")) else fail out_of_range(scanner)
   scanner.expect_token("cap=")
   cap = if scanner.eat("none") { none } else { read_number(edit scanner) }
 
@@ -85,7 +88,7 @@ pub fn read(listing: Str) -> (Target, Recipe) {
   scanner.expect_token("total")
   expect_field(edit scanner, "size", design.size())
   scanner.expect_end()
-  (target, Recipe { design, cap })
+  (target, Recipe { design, sum_bits, y_bits, cap })
 }
 
 fn read_target(edit scanner: Scanner) -> Target {

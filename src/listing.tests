@@ -16,7 +16,7 @@ fn small_recipe() -> Recipe {
     corrections: [Table { width: 3, entries: [1, 4, 2, 7] }],
   }
 
-  Recipe { design, cap: 200 }
+  Recipe { design, sum_bits: 10, y_bits: 8, cap: 200 }
 }
 
 test "a listing has each table and its size" {
@@ -26,7 +26,7 @@ test "a listing has each table and its size" {
 
     function=recip input_bits=4 output_bits=8
     guard_bits=2 offset=-100 corrections=subtracted
-    cap=200
+    sum_bits=10 y_bits=8 cap=200
 
     coarse index_bits=1 entries=2 width=5 size=10
        0, 30,

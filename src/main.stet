@@ -61,10 +61,15 @@ fn report(target: Target, options: Options) -> Text {
     }
   }
 
+  // The printed widths hold every finished sum, and every output.
+  claim if not options.outputs {
+    every input in 0..1 << target.input_bits { listing.read(result).1.is_wide_enough(input) }
+  }
+
   // Each of those tables has the right number of entries, and they fit in its printed width.
   claim if not options.outputs { listing.read(result).1.design.has_true_sizes() }
 
-  // With --outputs, the lines have the outputs that passed the check, and those are below it too.
+  // With --outputs, the lines have the outputs that passed the check, which are below the limit.
   claim if options.outputs {
     any check.checked_listing(checked, _) returned outputs {
       checked == target

@@ -29,10 +29,11 @@ test "prints README.md's example, word for word" with scenarios {
       #     sum = sum + t if corrections are added, or sum - t if they're subtracted
       #   y = sum >> guard_bits
       #   y = min(y, cap) if there is a cap
+      # sum may be unsigned, with sum_bits bits, and wrap along the way. y fits in y_bits bits.
 
       function=recip input_bits=6 output_bits=6
       guard_bits=0 offset=32 corrections=subtracted
-      cap=none
+      sum_bits=7 y_bits=7 cap=none
 
       coarse index_bits=4 entries=16 width=5 size=80
         30, 26, 23, 20, 18, 15, 13, 11,
@@ -132,6 +133,37 @@ test "no output reaches the limit, whatever the widths and options" {
       }
     }
   }
+}
+
+test "a listing gives the controller's widths and cap, below its offset" with scenarios {
+  (arguments, offset_line, widths_line, size) = each(
+    ("sin 8 8", "guard_bits=1 offset=26 corrections=added", "sum_bits=10 y_bits=8 cap=255", 274),
+    ("log2 8 8", "guard_bits=2 offset=45 corrections=added", "sum_bits=11 y_bits=8 cap=255", 234),
+    (
+      "exp2 7 4 --tables 2",
+      "guard_bits=0 offset=18 corrections=added",
+      "sum_bits=6 y_bits=5 cap=31",
+      32,
+    ),
+    (
+      "log2 6 8 --tables 3",
+      "guard_bits=2 offset=80 corrections=added",
+      "sum_bits=10 y_bits=8 cap=none",
+      168,
+    ),
+    (
+      "rsqrt 8 8 --word 8",
+      "guard_bits=1 offset=364 corrections=subtracted",
+      "sum_bits=10 y_bits=9 cap=none",
+      200,
+    ),
+  )
+
+  with_tool(() => {
+    stdout = run_command(arguments).stdout
+    expect stdout.contains("\n{offset_line}\n{widths_line}\n\ncoarse ")
+    expect stdout.ends_with("\ntotal size={size}\n")
+  })
 }
 
 test "a function that has no limit keeps its highest output" with scenarios {

@@ -1,10 +1,14 @@
-// All that a controller is told: a design, and the cap that keeps its outputs below the limit.
+// All that a controller is told: a design, the cap that keeps its outputs below the limit, and how
+// wide its numbers have to be.
 //
 // The search knows nothing of the cap. It's added to the winner, and only if that needs one.
 import ./design { Design }
 import ./target { Target, is_below_limit }
 
-pub data Recipe { design: Design, cap: Int? }
+// The number of bits in an unsigned number.
+pub type Width = Int where 0 <= it <= 63
+
+pub data Recipe { design: Design, sum_bits: Width, y_bits: Width, cap: Int? }
 
 pub fn Recipe.new(target: Target, design: Design) -> Recipe {
   claim result.design == design
@@ -18,11 +22,31 @@ pub fn Recipe.new(target: Target, design: Design) -> Recipe {
     is_below_limit(target, cap) and not is_below_limit(target, cap + 1)
   }
 
-  var highest = 0
-  for input in 0..target.input_count() { highest = max(highest, design.output(input)) }
+  // Neither width has a bit to spare.
+  claim result.sum_bits == 0 or any input in 0..1 << target.input_bits {
+    design.exact_sum(input) >= 1 << (result.sum_bits - 1)
+  }
 
-  cap = if target.limit() is some(limit) and highest >= limit { limit - 1 } else { none }
-  Recipe { design, cap }
+  claim result.y_bits == 0
+    or any input in 0..1 << target.input_bits { result.output(input) >= 1 << (result.y_bits - 1) }
+
+  var highest_sum = 0
+  for input in 0..target.input_count() { highest_sum = max(highest_sum, design.sum(input)) }
+
+  highest_y = highest_sum >> design.split.guard_bits
+  cap = if target.limit() is some(limit) and highest_y >= limit { limit - 1 } else { none }
+  Recipe {
+    design,
+    sum_bits: highest_sum.bit_width(),
+    y_bits: (cap else highest_y).bit_width(),
+    cap,
+  }
+}
+
+// Says that the finished sum and the output fit in unsigned numbers of their widths. A sum that
+// wraps along the way only loses multiples of 2^sum_bits, so it then ends up the same.
+pub spec fn Recipe.is_wide_enough(self, input: Int) -> Bool {
+  0 <= @design.exact_sum(input) < 1 << @sum_bits and 0 <= @output(input) < 1 << @y_bits
 }
 
 // Does what the controller will do.

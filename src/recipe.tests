@@ -32,3 +32,18 @@ test "a cap changes only the outputs above it" {
   recipe = recipe_for(:sin, [0, 13, 15, 16])
   expect List.filled_by(4, input => recipe.output(input)) == [0, 6, 7, 7]
 }
+
+test "the widths are the fewest bits that hold the highest sum, and the highest output" {
+  (function, highest_sum, sum_bits, y_bits) = each(
+    (Function.sin, 7, 3, 2),
+    (Function.sin, 8, 4, 3),
+    (Function.sin, 15, 4, 3),
+    (Function.sin, 16, 5, 3),
+    (Function.recip, 16, 5, 4),
+  )
+
+  var sums = [1; 4]
+  sums[each(0..4)] = highest_sum
+  recipe = recipe_for(function, sums)
+  expect recipe.sum_bits == sum_bits and recipe.y_bits == y_bits
+}

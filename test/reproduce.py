@@ -3,8 +3,8 @@
 
 The recipe's own lines are run as Python, and the true values are those of the formula above it. For
 each case, the outputs have to be those that the program checked, less than one unit from the
-true values, and below any limit. The sizes have to be true too. Nothing here is shared with the
-program.
+true values, and below any limit. They have to be the same with a sum that wraps at its printed
+width. The sizes, the widths and the cap have to be true too. Nothing here is shared with the program.
 Cases that are given as arguments replace those below.
 """
 import math
@@ -78,6 +78,8 @@ PHRASES = {
     "if corrections are added, or": "if corrections == 'added' else",
     "if they're subtracted": "if corrections == 'subtracted' else None",
     "if there is a cap": "if cap != 'none' else y",
+    "sum may be unsigned, with sum_bits bits, and wrap along the way.": "  return sum, y",
+    "y fits in y_bits bits.": "",
 }
 
 
@@ -100,11 +102,18 @@ def parse(listing):
     return sections
 
 
-def follow(recipe, heading, coarse, corrections):
-    """Returns the function that the recipe describes. It sees only what the listing has."""
-    source = "".join(line.removeprefix("# ") + "\n" for line in recipe) + "  return y"
+def follow(recipe, heading, coarse, corrections, is_narrow):
+    """Returns the function that the recipe describes, which gives the finished sum and the output.
+
+    It sees only what the listing has. A narrow one keeps both in unsigned numbers of their widths.
+    """
+    source = "".join(line.removeprefix("# ") + "\n" for line in recipe)
     for english, python in PHRASES.items():
         source = source.replace(english, python)
+    if is_narrow:
+        source, count = re.subn(r" sum = (.+)", r" sum = (\1) % (1 << sum_bits)", source)
+        assert count == 2
+        source = source.replace("return sum, y", "return sum, y % (1 << y_bits)")
     names = {
         **heading,
         "index_bits": coarse["index_bits"],
@@ -153,14 +162,24 @@ def check(case):
     assert (formula, int(start)) == FUNCTIONS[function], case
     assert (int(input_bits), int(output_bits)) == (n, m), case
 
-    output = follow(recipe, heading, coarse, corrections)
+    exact = follow(recipe, heading, coarse, corrections, is_narrow=False)
+    narrow = follow(recipe, heading, coarse, corrections, is_narrow=True)
+    limit = LIMITS[function] << m if function in LIMITS else math.inf
+    highest_sum = highest_y = 0
     lines = run(case + " --outputs").splitlines()
     assert len(lines) == 1 << n, case
     for i, line in enumerate(lines):
-        y = output(i)
+        finished_sum, y = exact(i)
+        assert narrow(i) == (finished_sum, y), (case, i)
         assert line == f"{i} {y}", (case, i)
         assert is_within_one_unit(formula, (int(start) << n) + i, n, m, y), (case, i)
-        assert function not in LIMITS or y < LIMITS[function] << m, (case, i)
+        assert y < limit, (case, i)
+        highest_sum, highest_y = max(highest_sum, finished_sum), max(highest_y, y)
+
+    assert heading["sum_bits"] == highest_sum.bit_length(), case
+    assert heading["y_bits"] == highest_y.bit_length(), case
+    needs_cap = highest_sum >> heading["guard_bits"] >= limit
+    assert heading["cap"] == (limit - 1 if needs_cap else "none"), case
 
 
 if __name__ == "__main__":
