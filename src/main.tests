@@ -9,7 +9,21 @@ fn refusal(arguments: Str) -> Text {
   result.stderr.lines()[0]
 }
 
-// test/reproduce.py shows that these words are true. This notices any change to them.
+// test/reproduce.py shows that these words are true. The tests below notice any change to them.
+const recipe_steps = """
+  # To work out y from i, where ~t is -t - 1:
+  #   sum = offset + coarse[i >> (input_bits - index_bits)]
+  #   for each correction table:
+  #     half = 1 << (group_bits - 1)
+  #     row = (i >> (input_bits - row_bits)) << (group_bits - 1)
+  #     column = (i >> shift) & (half + half - 1)
+  #     t = table[row + column - half] if column >= half else ~table[row + half - 1 - column]
+  #     sum = sum + t if corrections are added, or sum - t if they're subtracted
+  #   y = sum >> guard_bits
+  #   y = min(y, cap) if there is a cap
+  # sum may be unsigned, with sum_bits bits, and wrap along the way. y fits in y_bits bits.
+  """
+
 test "prints README.md's example, word for word" with scenarios {
   with_tool(() => {
     stdout = """
@@ -19,17 +33,7 @@ test "prints README.md's example, word for word" with scenarios {
       #      2        88    1.8x  4 coarse + 2 in 4 rows
 
       # y / 2^6 is 1/x, where x = 1 + i / 2^6. Sizes are in bits.
-      # To work out y from i, where ~t is -t - 1:
-      #   sum = offset + coarse[i >> (input_bits - index_bits)]
-      #   for each correction table:
-      #     half = 1 << (group_bits - 1)
-      #     row = (i >> (input_bits - row_bits)) << (group_bits - 1)
-      #     column = (i >> shift) & (half + half - 1)
-      #     t = table[row + column - half] if column >= half else ~table[row + half - 1 - column]
-      #     sum = sum + t if corrections are added, or sum - t if they're subtracted
-      #   y = sum >> guard_bits
-      #   y = min(y, cap) if there is a cap
-      # sum may be unsigned, with sum_bits bits, and wrap along the way. y fits in y_bits bits.
+      {recipe_steps}
 
       function=recip input_bits=6 output_bits=6
       guard_bits=0 offset=32 corrections=subtracted
@@ -135,34 +139,182 @@ test "no output reaches the limit, whatever the widths and options" {
   }
 }
 
-test "a listing gives the controller's widths and cap, below its offset" with scenarios {
-  (arguments, offset_line, widths_line, size) = each(
-    ("sin 8 8", "guard_bits=1 offset=26 corrections=added", "sum_bits=10 y_bits=8 cap=255", 274),
-    ("log2 8 8", "guard_bits=2 offset=45 corrections=added", "sum_bits=11 y_bits=8 cap=255", 234),
-    (
-      "exp2 7 4 --tables 2",
-      "guard_bits=0 offset=18 corrections=added",
-      "sum_bits=6 y_bits=5 cap=31",
-      32,
-    ),
-    (
-      "log2 6 8 --tables 3",
-      "guard_bits=2 offset=80 corrections=added",
-      "sum_bits=10 y_bits=8 cap=none",
-      168,
-    ),
-    (
-      "rsqrt 8 8 --word 8",
-      "guard_bits=1 offset=364 corrections=subtracted",
-      "sum_bits=10 y_bits=9 cap=none",
-      200,
-    ),
-  )
-
+test "a sine that would reach its limit is listed with a cap" with scenarios {
   with_tool(() => {
-    stdout = run_command(arguments).stdout
-    expect stdout.contains("\n{offset_line}\n{widths_line}\n\ncoarse ")
-    expect stdout.ends_with("\ntotal size={size}\n")
+    stdout = """
+      # The smallest design for each number of tables that saves memory. The last is chosen.
+      # tables      bits  saving  split of the input, from its top bit
+      #      1      2048    1.0x  8 coarse
+      #      2       416    4.9x  5 coarse + 3 in 8 rows
+      #      3       328    6.2x  4 coarse + 2 in 16 rows + 2 in 4 rows
+      #      4       274    7.5x  4 coarse + 1 in 16 rows + 2 in 8 rows + 1 in 2 rows
+
+      # y / 2^8 is sin(x pi / 2), where x = 0 + i / 2^8. Sizes are in bits.
+      {recipe_steps}
+
+      function=sin input_bits=8 output_bits=8
+      guard_bits=1 offset=26 corrections=added
+      sum_bits=10 y_bits=8 cap=255
+
+      coarse index_bits=4 entries=16 width=9 size=144
+          0,  49,  99, 147, 193, 237, 279, 318,
+        354, 386, 414, 438, 457, 472, 482, 487,
+
+      correction row_bits=4 group_bits=1 shift=3 entries=16 width=4 size=64
+        12, 12, 12, 11, 11, 10, 10,  9,
+         8,  7,  6,  5,  4,  3,  2,  0,
+
+      correction row_bits=3 group_bits=2 shift=1 entries=16 width=4 size=64
+        3, 9, 3, 9, 2, 8, 2, 7,
+        2, 6, 1, 4, 0, 2, 0, 0,
+
+      correction row_bits=1 group_bits=1 shift=0 entries=2 width=1 size=2
+        1, 0,
+
+      total size=274
+
+      """
+
+    expect run_command("sin 8 8") == CommandResult { stdout }
+  })
+}
+
+test "a logarithm that would reach its limit is listed with a cap" with scenarios {
+  with_tool(() => {
+    stdout = """
+      # The smallest design for each number of tables that saves memory. The last is chosen.
+      # tables      bits  saving  split of the input, from its top bit
+      #      1      2048    1.0x  8 coarse
+      #      2       352    5.8x  5 coarse + 3 in 8 rows
+      #      3       272    7.5x  3 coarse + 2 in 8 rows + 3 in 4 rows
+      #      4       234    8.8x  4 coarse + 1 in 8 rows + 2 in 4 rows + 1 in 1 row
+
+      # y / 2^8 is log2(x), where x = 1 + i / 2^8. Sizes are in bits.
+      {recipe_steps}
+
+      function=log2 input_bits=8 output_bits=8
+      guard_bits=2 offset=45 corrections=added
+      sum_bits=11 y_bits=8 cap=255
+
+      coarse index_bits=4 entries=16 width=10 size=160
+          0,  87, 170, 247, 322, 392, 459, 524,
+        585, 644, 701, 756, 809, 860, 909, 957,
+
+      correction row_bits=3 group_bits=1 shift=3 entries=8 width=5 size=40
+        22, 19, 17, 16, 14, 13, 12, 12,
+
+      correction row_bits=2 group_bits=2 shift=1 entries=8 width=4 size=32
+         5, 15,  4, 12,  3, 10,  3,  9,
+
+      correction row_bits=0 group_bits=1 shift=0 entries=1 width=2 size=2
+        2,
+
+      total size=234
+
+      """
+
+    expect run_command("log2 8 8") == CommandResult { stdout }
+  })
+}
+
+test "a power of two that would reach 2 is listed with a cap" with scenarios {
+  with_tool(() => {
+    stdout = """
+      # The smallest design for each number of tables that saves memory. The last is chosen.
+      # tables      bits  saving  split of the input, from its top bit
+      #      1        64    1.0x  4 coarse + 3 ignored
+      #      2        32    2.0x  2 coarse + 3 in 2 rows + 2 ignored
+
+      # y / 2^4 is 2^x, where x = 0 + i / 2^7. Sizes are in bits.
+      {recipe_steps}
+
+      function=exp2 input_bits=7 output_bits=4
+      guard_bits=0 offset=18 corrections=added
+      sum_bits=6 y_bits=5 cap=31
+
+      coarse index_bits=2 entries=4 width=4 size=16
+         0,  3,  7, 12,
+
+      correction row_bits=1 group_bits=3 shift=2 entries=8 width=2 size=16
+        0, 0, 1, 1, 0, 0, 1, 2,
+
+      total size=32
+
+      """
+
+    expect run_command("exp2 7 4 --tables 2") == CommandResult { stdout }
+  })
+}
+
+test "a design that stays below its limit is spared the cap" with scenarios {
+  with_tool(() => {
+    stdout = """
+      # The smallest design for each number of tables that saves memory. The last is chosen.
+      # tables      bits  saving  split of the input, from its top bit
+      #      1       512    1.0x  6 coarse
+      #      2       176    2.9x  4 coarse + 2 in 4 rows
+      #      3       168    3.0x  3 coarse + 1 in 8 rows + 2 in 4 rows
+
+      # y / 2^8 is log2(x), where x = 1 + i / 2^6. Sizes are in bits.
+      {recipe_steps}
+
+      function=log2 input_bits=6 output_bits=8
+      guard_bits=2 offset=80 corrections=added
+      sum_bits=10 y_bits=8 cap=none
+
+      coarse index_bits=3 entries=8 width=10 size=80
+          0, 165, 316, 450, 574, 688, 794, 894,
+
+      correction row_bits=3 group_bits=1 shift=2 entries=8 width=6 size=48
+        44, 39, 36, 32, 30, 27, 25, 24,
+
+      correction row_bits=2 group_bits=2 shift=0 entries=8 width=5 size=40
+        10, 31,  8, 25,  7, 21,  6, 18,
+
+      total size=168
+
+      """
+
+    expect run_command("log2 6 8 --tables 3") == CommandResult { stdout }
+  })
+}
+
+test "y_bits counts the bit before the point, and neither width is rounded up to a word"
+    with scenarios {
+  with_tool(() => {
+    stdout = """
+      # The smallest design for each number of tables that saves memory. The last is chosen.
+      # tables      bits  saving  split of the input, from its top bit
+      #      1      1024    1.0x  7 coarse + 1 ignored
+      #      2       272    3.8x  5 coarse + 2 in 1 row + 1 ignored
+      #      3       224    4.6x  3 coarse + 2 in 8 rows + 2 in 2 rows + 1 ignored
+      #      4       200    5.1x  4 coarse + 1 in 4 rows + 1 in 1 row + 2 in 2 rows
+
+      # y / 2^8 is 1/sqrt(x), where x = 1 + i / 2^8. Sizes are in bits.
+      {recipe_steps}
+
+      function=rsqrt input_bits=8 output_bits=8
+      guard_bits=1 offset=364 corrections=subtracted
+      sum_bits=10 y_bits=9 cap=none
+
+      coarse index_bits=4 entries=16 width=8 size=128
+        140, 125, 111,  99,  87,  77,  67,  58,
+         49,  41,  33,  26,  19,  12,   6,   0,
+
+      correction row_bits=2 group_bits=1 shift=3 entries=4 width=8 size=32
+        3, 2, 1, 1,
+
+      correction row_bits=0 group_bits=1 shift=2 entries=1 width=8 size=8
+        1,
+
+      correction row_bits=1 group_bits=2 shift=0 entries=4 width=8 size=32
+        0, 1, 0, 0,
+
+      total size=200
+
+      """
+
+    expect run_command("rsqrt 8 8 --word 8") == CommandResult { stdout }
   })
 }
 
