@@ -57,22 +57,25 @@ The listing gives the widths that you need. For `sin 8 8` it says `sum_bits=10 y
 The input's top bits index the coarse table. The rest are cut into groups, each with a correction table, and the lowest may be ignored. A correction table has a row for each value of some of the top bits, and stores only half of each row, as the other half mirrors it. The search covers every such split, with 0 to 7 guard bits. Corrections come from the function's slope, and coarse entries are then solved for exactly.
 
 ## What's proved and what's tested
-**Checked on every run.** Before anything is printed, the listing is read back from its text. Its sizes are checked against its entries, and its output at every input against an exact integer reference. If either failed, the program would panic and print no tables.
+**Checked on every run.** Before anything is printed, the listing is read back from its text. Its sizes are checked against its entries, and its output at every input against an exact integer reference, both before and after the cap. Each output has to be below any limit, and each sum and output has to fit in its printed width. If any of that failed, the program would panic and print no tables.
 
 **Proved,** for runs that end without a panic.
-- That check can't be skipped or fooled. If a listing is made, its tables, as the program reads and adds them, are less than one unit from the true value at every input. For `log2`, `exp2` and `sin`, the proof takes it as given that their 61-bit series are off by less than 20 in the last place, and are exact at the first input.
-- The checked outputs are the ones that those tables give, and the check finds fault only with an output that's wrong.
+- That check can't be skipped or fooled. If a listing is made, its tables, as the program reads and adds them, are less than one unit from the true value at every input, both before and after the cap. For `log2`, `exp2` and `sin`, the proof takes it as given that their 61-bit series are off by less than 20 in the last place, and are exact at the first input.
+- The checked outputs are the ones that those tables and their cap give, and the check finds fault only with an output that's wrong or a width that's too narrow.
+- No output of `sin`, `log2` or `exp2` reaches its limit. Every finished sum fits in `sum_bits` unsigned bits, and every output in `y_bits`. These are by way of the check.
+- The winner gets a cap just when it would reach the limit, and the cap is the limit less one. Neither of its two widths has a bit to spare.
 - Each of those tables has as many entries as its split calls for, and each entry fits in its width. This too is by way of the check.
-- The winner is the smallest, at every width and for every `--tables` and `--word`. Take any split of the kind above, with the corrections that the slope gives it and any coarse table at all. If that keeps to your `--tables` and `--word`, and is right on every input, it's no smaller than the winner. Other corrections might do better, and the proof says nothing of them.
+- The winner is the smallest, at every width and for every `--tables` and `--word`. Take any split of the kind above, with the corrections that the slope gives it and any coarse table at all. If that keeps to your `--tables` and `--word`, and is right on every input with no cap, it's no smaller than the winner. Other corrections might do better, and the proof says nothing of them.
 - Apart from `--help`, a run that exits with 0 has printed all of that listing and nothing else, for the function and widths that it read from the command line. With `--outputs`, it has printed each input and its checked output, in order.
 
-The claims that say so are on `report` and `main` in src/main.stet, and in src/check.stet.
+The claims that say so are on `report` and `main` in src/main.stet, and in src/check.stet and src/recipe.stet.
 
 **Only tested.**
 - That the series are that close. Each is compared, at all 2^20 inputs, with a 128-bit value that's worked out another way.
-- That the listing's words are true. test/reproduce.py runs the printed recipe itself, with its four English phrases put into Python. It compares the results with `--outputs`, and with its own values of the printed formula.
-- Writing the winner as text, and reading it back. The proof that it's the smallest stops at the design that's written, and the others start from the one that's read. The comparison above the listing is only tested too.
-- That the winner's own widths are whole words, as `--word` asks.
+- That the listing's words are true. test/reproduce.py runs the printed recipe itself, with its English phrases put into Python. It compares the results with `--outputs`, and with its own values of the printed formula.
+- That a sum which wraps along the way gives the same outputs. test/reproduce.py also runs the recipe with a sum of just `sum_bits` bits, and a result of `y_bits`.
+- Writing the winner as text, and reading it back. The proofs that it's the smallest, and has no needless cap or bits, stop at the design that's written, and the others start from the one that's read. The comparison above the listing is only tested too.
+- That the widths of the winner's entries are whole words, as `--word` asks.
 - That a run with `--outputs` picks the same design as a run without it.
 - That the slope gives good corrections. test/smallest.sh compares the sizes with recorded ones, at up to 20 input bits.
 - Which of several designs with the same size wins. The search is compared with one that fits every split, at up to 10 input bits with two tables, and 5 with four.

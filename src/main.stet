@@ -90,6 +90,9 @@ fn report(target: Target, options: Options) -> Text {
     }
   }
 
+  // Its cap and its widths are the ones that it needs, and no more.
+  claim before listing.text(_, listed) { listed == Recipe(target, listed.design) }
+
   finalists = search.finalists(target, options.tables, options.word)
   winner = finalists.last() else panic("a single table always fits")
   text = "{comparison.text(finalists)}\n{listing.text(target, Recipe(target, winner))}"

@@ -4,7 +4,7 @@
 The recipe's own lines are run as Python, and the true values are those of the formula above it. For
 each case, the outputs have to be those that the program checked, less than one unit from the
 true values, and below any limit. They have to be the same with a sum that wraps at its printed
-width. The sizes, the widths and the cap have to be true too. Nothing here is shared with the program.
+width. The sizes, widths and cap have to be true too. Nothing here is shared with the program.
 Cases that are given as arguments replace those below.
 """
 import math
