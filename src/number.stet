@@ -1,0 +1,67 @@
+// A decimal number that means exactly what's written, however many digits it has.
+import big { Integer }
+
+pub const max_characters = 100
+const max_exponent_digits = 3
+
+// This is numerator / denominator, which needn't be in lowest terms.
+pub type Number { numerator: Integer, denominator: Integer }
+  claim @denominator.value() > 0
+
+// A number in output units, rounded down and up, and as a float. The float may guide a search, but
+// never judges an output.
+pub data Value { floor: Int, ceiling: Int, estimate: F64 }
+
+// Reads an optional sign, digits with an optional point, and an optional exponent.
+pub fn Number.parse(text: Str) -> Number? {
+  if text.size > max_characters { return none }
+  (mantissa, exponent_text) = if text.has('E') { text.cut('E') } else { text.cut('e') }
+  (whole, after_point) = without_sign(mantissa).cut('.')
+  fraction = after_point else ""
+  digits = whole + fraction
+  if not is_digits(digits) { return none }
+  exponent = try parse_exponent(exponent_text else "0")
+
+  magnitude = Integer.parse_decimal(digits) else panic("they're digits")
+  Number.of_decimal(
+    if mantissa.starts_with("-") { magnitude.neg() } else { magnitude },
+    exponent - fraction.size,
+  )
+}
+
+fn parse_exponent(text: Str) -> Int? {
+  digits = without_sign(text)
+  if is_digits(digits) and digits.size <= max_exponent_digits { text.to_int() } else { none }
+}
+
+fn without_sign(text: Str) -> Str { text.strip_prefix("-") else text.trim_prefix("+") }
+
+fn is_digits(text: Str) -> Bool {
+  not text.is_empty() and text.bytes.all(byte => byte.is_digit())
+}
+
+// Returns digits * 10^exponent.
+fn Number.of_decimal(digits: Integer, exponent: Int) -> Number {
+  ten = Integer.from_int(10)
+  Number {
+    numerator: digits.mul(ten.pow(max(exponent, 0))),
+    denominator: ten.pow(max(-exponent, 0)),
+  }
+}
+
+// Returns -1, 0 or 1, as this number is less than, equal to or greater than the other.
+pub fn Number.compare(self, other: Number) -> Int {
+  @numerator.mul(other.denominator).compare(other.numerator.mul(@denominator))
+}
+
+// Returns the number in units of 2^-bits, or none if that's beyond an Int.
+pub fn Number.in_units(self, bits: Size) -> Value? {
+  scaled = @numerator.shl(bits)
+  division = scaled.div_rem_floor(@denominator) else panic("the denominator is positive")
+  floor = try division.quotient.to_int()
+  Value {
+    floor,
+    ceiling: if division.remainder.is_zero() { floor } else { try floor.checked_add(1) },
+    estimate: scaled.divide_to_float(@denominator) else panic("it's within an Int's range"),
+  }
+}
