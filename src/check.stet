@@ -57,7 +57,7 @@ pub fn checked_outputs(target: Target, recipe: Recipe) -> List<Int> {
     output = recipe.capped(uncapped)
     if output != uncapped { check_accuracy(target, input, output) }
     if target.limit() is some(limit) and output >= limit { fail WrongOutput { input, output } }
-    if not fits(sum, recipe.sum_bits) or not fits(output, recipe.y_bits) {
+    if not fits(recipe, sum, recipe.sum_bits) or not fits(recipe, output, recipe.y_bits) {
       fail TooNarrow { input }
     }
 
@@ -67,7 +67,10 @@ pub fn checked_outputs(target: Target, recipe: Recipe) -> List<Int> {
   outputs
 }
 
-fn fits(number: Int, width: Width) -> Bool { number >= 0 and number.bit_width() <= width }
+fn fits(recipe: Recipe, number: Int, width: Width) -> Bool {
+  if not recipe.is_signed { return number >= 0 and number.bit_width() <= width }
+  width >= 1 and (number >> (width - 1)) is -1 | 0
+}
 
 fn check_accuracy(target: Target, input: Int, output: Int) {
   proved require 0 <= input < 1 << target.input_bits

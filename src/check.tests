@@ -114,3 +114,11 @@ test "a listing whose widths are too narrow is refused" {
 
   expect checked_listing(sine, text.replace("y_bits=1", "y_bits=0")) fails TooNarrow { input: 1 }
 }
+
+test "a signed listing needs a bit for the sign" {
+  recipe = Recipe { ..full_table([0, 1, 1, 2], 1), sum_bits: 3, y_bits: 2, is_signed: true }
+  expect checked_outputs(sine, recipe) == [0, 1, 1, 1]
+  expect checked_outputs(sine, Recipe { ..recipe, sum_bits: 2 }) fails TooNarrow { input: 3 }
+  expect checked_outputs(sine, Recipe { ..recipe, y_bits: 1 }) fails TooNarrow { input: 1 }
+  expect checked_outputs(sine, Recipe { ..recipe, y_bits: 0 }) fails TooNarrow { input: 0 }
+}

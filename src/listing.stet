@@ -18,20 +18,26 @@ const steps = """
   #     sum = sum + t if corrections are added, or sum - t if they're subtracted
   #   y = sum >> guard_bits
   #   y = min(y, cap) if there is a cap
-  # sum may be unsigned, with sum_bits bits, and wrap along the way. y fits in y_bits bits.
   """
+
+table widths_note(is_signed: Bool) -> Str {
+  false => "sum may be unsigned, with sum_bits bits, and wrap along the way. y fits in y_bits bits."
+  true  => "sum and y are signed, with sum_bits and y_bits bits. sum may wrap along the way, and >> rounds down."
+}
 
 pub fn text(target: Target, recipe: Recipe) -> Text {
   function = target.function
   design = recipe.design
   split = design.split
+  cap = if recipe.cap is some(highest) { "{highest}" } else { "none" }
   var out = """
     # y / 2^{target.output_bits} is {function.formula}, where x = {function.start} + i / 2^{target.input_bits}. Sizes are in bits.
     {steps}
+    # {widths_note(recipe.is_signed)}
 
     function={function.name} input_bits={target.input_bits} output_bits={target.output_bits}
     guard_bits={split.guard_bits} offset={design.offset} corrections={if design.subtracts { "subtracted" } else { "added" }}
-    sum_bits={recipe.sum_bits} y_bits={recipe.y_bits} cap={if recipe.cap is some(cap) { "{cap}" } else { "none" }}
+    sum_bits={recipe.sum_bits} y_bits={recipe.y_bits} cap={cap}{if recipe.is_signed { " signed=yes" } else { "" }}
 
     """
 
@@ -72,6 +78,7 @@ pub fn read(listing: Str) -> (Target, Recipe) {
   y_bits = Width.of(read_field(edit scanner, "y_bits")) else fail out_of_range(scanner)
   scanner.expect_token("cap=")
   cap = if scanner.eat("none") { none } else { read_number(edit scanner) }
+  is_signed = scanner.eat_token("signed=yes")
 
   scanner.expect_token("coarse")
   coarse_bits = read_bit_count(edit scanner, "index_bits", target.input_bits)
@@ -88,7 +95,7 @@ pub fn read(listing: Str) -> (Target, Recipe) {
   scanner.expect_token("total")
   expect_field(edit scanner, "size", design.size())
   scanner.expect_end()
-  (target, Recipe { design, sum_bits, y_bits, cap })
+  (target, Recipe { design, sum_bits, y_bits, cap, is_signed })
 }
 
 fn read_target(edit scanner: Scanner) -> Target {

@@ -23,6 +23,7 @@ test "a listing has each table and its size" {
   expect text(recip, small_recipe()) == """
     # y / 2^8 is 1/x, where x = 1 + i / 2^4. Sizes are in bits.
     {steps}
+    # sum may be unsigned, with sum_bits bits, and wrap along the way. y fits in y_bits bits.
 
     function=recip input_bits=4 output_bits=8
     guard_bits=2 offset=-100 corrections=subtracted
@@ -39,6 +40,14 @@ test "a listing has each table and its size" {
     """
 
   expect read(text(recip, small_recipe())) == (recip, small_recipe())
+}
+
+test "a signed listing says so, and reads back" {
+  recipe = Recipe { ..small_recipe(), cap: each(200, none), is_signed: true }
+  listing = text(recip, recipe)
+  expect listing.lines()[11].starts_with("# sum and y are signed")
+  expect listing.lines()[15].ends_with(" signed=yes")
+  expect read(listing) == (recip, recipe)
 }
 
 test "each finalist reads back as it was" {

@@ -5,10 +5,16 @@
 import ./design { Design }
 import ./target { Target, is_below_limit }
 
-// The number of bits in an unsigned number.
+// The number of bits in a number, counting any sign bit.
 pub type Width = Int where 0 <= it <= 63
 
-pub data Recipe { design: Design, sum_bits: Width, y_bits: Width, cap: Int? }
+pub data Recipe {
+  design: Design,
+  sum_bits: Width,
+  y_bits: Width,
+  cap: Int?,
+  is_signed: Bool = false,  // whether the sum and the output are in two's complement
+}
 
 pub fn Recipe.new(target: Target, design: Design) -> Recipe {
   claim result.design == design
@@ -43,10 +49,19 @@ pub fn Recipe.new(target: Target, design: Design) -> Recipe {
   }
 }
 
-// Says that the finished sum and the output fit in unsigned numbers of their widths. A sum that
-// wraps along the way only loses multiples of 2^sum_bits, so it then ends up the same.
+// Says that the finished sum and the output fit in their widths. A sum that wraps along the way
+// only loses multiples of 2^sum_bits, so it then ends up the same.
 pub spec fn Recipe.is_wide_enough(self, input: Int) -> Bool {
-  0 <= @design.exact_sum(input) < 1 << @sum_bits and 0 <= @output(input) < 1 << @y_bits
+  @holds(@sum_bits, @design.exact_sum(input)) and @holds(@y_bits, @output(input))
+}
+
+// Says that the number fits in that many bits. A signed number needs at least its sign bit.
+pub spec fn Recipe.holds(self, bits: Int, number: Int) -> Bool {
+  if @is_signed {
+    bits >= 1 and -(1 << (bits - 1)) <= number < 1 << (bits - 1)
+  } else {
+    bits >= 0 and 0 <= number < 1 << bits
+  }
 }
 
 // Does what the controller will do.
