@@ -1,5 +1,5 @@
 // The last word on a design. It shares nothing with the search but the references.
-import ./listing
+import ./listing { Heading }
 import ./recipe { Recipe, Width }
 import ./target { Target, has_no_gaps, is_below_limit, is_within_one_unit }
 
@@ -21,8 +21,8 @@ pub fn checked_listing(target: Target, text: Str) -> List<Int> {
     }
   }
 
-  (printed_target, recipe) = listing.read(text)
-  if printed_target != target { fail WrongTarget {} }
+  (heading, recipe) = listing.read(text)
+  if heading != Heading.of(target) { fail WrongTarget {} }
   checked_outputs(target, recipe)
 }
 

@@ -1,5 +1,5 @@
 import ./design { Design, Split, Table }
-import ./target { Function }
+import ./helpers { Formula, curve_target, formulas }
 
 // The true values are 256, 204.8, 170.67 and 146.29.
 const recip = Target { function: :recip, input_bits: 2, output_bits: 8 }
@@ -46,18 +46,21 @@ test "an output that's exactly a unit away is refused" {
 }
 
 // For each function, the floors of its four true values in 256ths. Only the first is whole.
-table floors(function: Function) -> [Int; 4] {
-  :recip => [256, 204, 170, 146]
-  :sqrt  => [256, 286, 313, 338]
-  :rsqrt => [256, 228, 209, 193]
-  :cbrt  => [256, 275, 293, 308]
-  :log2  => [0, 82, 149, 206]
-  :exp2  => [256, 304, 362, 430]
-  :sin   => [0, 97, 181, 236]
+fn floors(function: Formula) -> [Int; 4] {
+  match function {
+    :recip => [256, 204, 170, 146]
+    :sqrt => [256, 286, 313, 338]
+    :rsqrt => [256, 228, 209, 193]
+    :cbrt => [256, 275, 293, 308]
+    :log2 => [0, 82, 149, 206]
+    :exp2 => [256, 304, 362, 430]
+    :sin => [0, 97, 181, 236]
+    :curve => panic("a curve has no formula")
+  }
 }
 
 test "every function's outputs are checked, at every input and on both sides" {
-  target = Target { ..recip, function: each(Function.all) }
+  target = Target { ..recip, function: each(formulas) }
   input = each(0..4)
   step = each(-1..3)
   var outputs = floors(target.function)
@@ -121,4 +124,20 @@ test "a signed listing needs a bit for the sign" {
   expect checked_outputs(sine, Recipe { ..recipe, sum_bits: 2 }) fails TooNarrow { input: 3 }
   expect checked_outputs(sine, Recipe { ..recipe, y_bits: 1 }) fails TooNarrow { input: 1 }
   expect checked_outputs(sine, Recipe { ..recipe, y_bits: 0 }) fails TooNarrow { input: 0 }
+}
+
+test "a curve's outputs are checked against its values as written" {
+  target = curve_target(["-2", "-1e-999", "0.99999999999999999999", "1.5"])
+  input = each(0..4)
+  step = each(-1..3)
+  var outputs = [-2, -1, 0, 1]
+  outputs[input] += step
+  recipe = Recipe { ..full_table(outputs), is_signed: true }
+
+  // The last value can't be rounded up, as the limit is 2.
+  if step == 0 or (step == 1 and input is 1 | 2) {
+    expect checked_outputs(target, recipe) == outputs[..]
+  } else {
+    expect checked_outputs(target, recipe) fails WrongOutput { input: at, .. } and at == input
+  }
 }

@@ -57,7 +57,7 @@ pub spec fn Samples.is_tried(self, design: Design) -> Bool {
     and split.is_valid()
     and design.coarse.holds(1 << split.coarse_bits)
     and design.coarse.width % @word_bits == 0
-    and design.subtracts == @target.function.is_falling
+    and design.subtracts == @target.is_falling()
     and every index, group in split.groups {
       @is_table_for(group, split.guard_bits, design.corrections[index])
     }
@@ -136,7 +136,7 @@ pub fn Samples.fit(self, split: Split) -> Design? {
   design = Design {
     split,
     offset,
-    subtracts: @target.function.is_falling,
+    subtracts: @target.is_falling(),
     coarse: Table { width: @width_for(largest), entries },
     corrections: split.groups.map(group => @correction_table(group, split.guard_bits)),
   }
@@ -401,7 +401,7 @@ fn Samples.add_up_corrections(self, split: Split, cell: Int, edit sums: List<Int
   claim sums.size == 1 << (split.bits_below(0) - split.bits_below(split.groups.size))
   claim every index, sum in sums { sum == @total(split, split.groups.size, cell, index) }
 
-  sign = if @target.function.is_falling { -1 } else { 1 }
+  sign = if @target.is_falling() { -1 } else { 1 }
   sums.clear()
   sums.push(0)
   for done, group in split.groups {

@@ -1,6 +1,6 @@
 import ./check
+import ./helpers { Formula, formulas }
 import ./recipe { Recipe }
-import ./target { Function }
 
 type Few = Int where 0 <= it <= 7
 data Cut { bits: Few, row_bits: Few }
@@ -24,7 +24,7 @@ fn has_coarse_table(samples: Samples, split: Split) -> Bool {
   var design = Design {
     split,
     offset: 0,
-    subtracts: target.function.is_falling,
+    subtracts: target.is_falling(),
     coarse: Table { width: 1, entries: List.filled(1 << split.coarse_bits, 0) },
     corrections: split.groups.map(group => samples.correction_table(group, split.guard_bits)),
   }
@@ -52,7 +52,7 @@ fn has_coarse_table(samples: Samples, split: Split) -> Bool {
 }
 
 test "a split fits exactly when some coarse table passes the check" (
-  function: Function,
+  function: Formula,
   extra_output_bits: Few,
   coarse_bits: Few,
   guard_bits: GuardBits,
@@ -91,7 +91,7 @@ test "a bipartite reciprocal fits, but not with one row of corrections" {
 }
 
 test "the full table always fits" {
-  target = Target { function: each(Function.all), input_bits: 4, output_bits: each(1, 4, 32) }
+  target = Target { function: each(formulas), input_bits: 4, output_bits: each(1, 4, 32) }
   split = Split { input_bits: 4, coarse_bits: 4, guard_bits: 0, groups: [] }
   design = Samples(target).fit(split) else panic("it should fit")
   _ = check.checked_outputs(target, Recipe(target, design))

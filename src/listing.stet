@@ -6,6 +6,17 @@ import ./target { Function, InputBits, OutputBits, Target }
 
 const entries_per_line = 8
 
+// What a listing says that it's for. It doesn't have a curve's values.
+pub data Heading { function: Function, input_bits: InputBits, output_bits: OutputBits }
+
+pub fn Heading.of(target: Target) -> Heading {
+  Heading {
+    function: target.function,
+    input_bits: target.input_bits,
+    output_bits: target.output_bits,
+  }
+}
+
 // This has to say what `Recipe.output` does.
 const steps = """
   # To work out y from i, where ~t is -t - 1:
@@ -29,9 +40,15 @@ pub fn text(target: Target, recipe: Recipe) -> Text {
   function = target.function
   design = recipe.design
   split = design.split
+  where_x = if function is :curve {
+    ""
+  } else {
+    ", where x = {function.start} + i / 2^{target.input_bits}"
+  }
+
   cap = if recipe.cap is some(highest) { "{highest}" } else { "none" }
   var out = """
-    # y / 2^{target.output_bits} is {function.formula}, where x = {function.start} + i / 2^{target.input_bits}. Sizes are in bits.
+    # y / 2^{target.output_bits} is {function.formula}{where_x}. Sizes are in bits.
     {steps}
     # {widths_note(recipe.is_signed)}
 
@@ -64,11 +81,11 @@ fn add_table(edit out: Text, values: Table) {
 }
 
 // Reads what `text` wrote. It fails if a size is misstated, or an entry doesn't fit its width.
-pub fn read(listing: Str) -> (Target, Recipe) {
+pub fn read(listing: Str) -> (Heading, Recipe) {
   claim if succeeds { result.1.design.has_true_sizes() }
 
   var scanner = scan.new(listing, Comments { line: "#" })
-  target = read_target(edit scanner)
+  heading = read_heading(edit scanner)
   guard_bits = GuardBits.of(read_field(edit scanner, "guard_bits")) else fail out_of_range(scanner)
   offset = read_field(edit scanner, "offset")
   scanner.expect_token("corrections=")
@@ -81,9 +98,9 @@ pub fn read(listing: Str) -> (Target, Recipe) {
   is_signed = scanner.eat_token("signed=yes")
 
   scanner.expect_token("coarse")
-  coarse_bits = read_bit_count(edit scanner, "index_bits", target.input_bits)
+  coarse_bits = read_bit_count(edit scanner, "index_bits", heading.input_bits)
   coarse = read_table(edit scanner, 1 << coarse_bits)
-  var split = Split { input_bits: target.input_bits, coarse_bits, guard_bits, groups: [] }
+  var split = Split { input_bits: heading.input_bits, coarse_bits, guard_bits, groups: [] }
   var corrections = List<Table>()
   while scanner.eat_token("correction") {
     group = read_group(edit scanner, split)
@@ -95,16 +112,16 @@ pub fn read(listing: Str) -> (Target, Recipe) {
   scanner.expect_token("total")
   expect_field(edit scanner, "size", design.size())
   scanner.expect_end()
-  (target, Recipe { design, sum_bits, y_bits, cap, is_signed })
+  (heading, Recipe { design, sum_bits, y_bits, cap, is_signed })
 }
 
-fn read_target(edit scanner: Scanner) -> Target {
+fn read_heading(edit scanner: Scanner) -> Heading {
   scanner.expect_token("function=")
   function = Function.from_name(scanner.eat_until(' ')) else fail scanner.error("unknown function")
   input_bits = InputBits.of(read_field(edit scanner, "input_bits")) else fail out_of_range(scanner)
   output_bits =
     OutputBits.of(read_field(edit scanner, "output_bits")) else fail out_of_range(scanner)
-  Target { function, input_bits, output_bits }
+  Heading { function, input_bits, output_bits }
 }
 
 fn read_group(edit scanner: Scanner, split: Split) -> Group {

@@ -1,3 +1,4 @@
+import ./helpers { formulas }
 import ./search
 
 const recip = Target { function: :recip, input_bits: 4, output_bits: 8 }
@@ -39,7 +40,7 @@ test "a listing has each table and its size" {
 
     """
 
-  expect read(text(recip, small_recipe())) == (recip, small_recipe())
+  expect read(text(recip, small_recipe())) == (Heading.of(recip), small_recipe())
 }
 
 test "a signed listing says so, and reads back" {
@@ -47,19 +48,15 @@ test "a signed listing says so, and reads back" {
   listing = text(recip, recipe)
   expect listing.lines()[11].starts_with("# sum and y are signed")
   expect listing.lines()[15].ends_with(" signed=yes")
-  expect read(listing) == (recip, recipe)
+  expect read(listing) == (Heading.of(recip), recipe)
 }
 
 test "each finalist reads back as it was" {
-  target = Target {
-    function: each(Function.all),
-    input_bits: each(1, 7),
-    output_bits: each(1, 9, 32),
-  }
+  target = Target { function: each(formulas), input_bits: each(1, 7), output_bits: each(1, 9, 32) }
 
   for design in search.finalists(target, 3) {
     recipe = Recipe(target, design)
-    expect read(text(target, recipe)) == (target, recipe)
+    expect read(text(target, recipe)) == (Heading.of(target), recipe)
   }
 }
 

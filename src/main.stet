@@ -2,22 +2,28 @@ import cli
 import io
 import ./check
 import ./comparison
+import ./curve { Curve }
 import ./design { Design, WordBits }
 import ./fit { Samples }
 import ./listing
 import ./recipe { Recipe }
 import ./search { TableCount }
-import ./target { Function, InputBits, OutputBits, Target, is_below_limit, is_within_one_unit }
+import ./target { Function, InputBits, Target, is_below_limit, is_within_one_unit, max_output_bits }
 
 // Replaces a function's table with a few small ones whose entries are added.
+// `smalltables curve INPUT_BITS OUTPUT_BITS < FILE` does that for a curve of your own. It reads
+// 2^INPUT_BITS values from standard input, one to a line, which may rise or fall but not both.
 data Options {
-  function: Function,       // recip, sqrt, rsqrt, cbrt or log2 on [1, 2), or exp2 or sin on [0, 1)
-  input_bits: InputBits,    // the bits after the point in x, up to 20
-  output_bits: OutputBits,  // the bits after the point in the result, up to 32
-  tables: TableCount = 4,   // the most tables to use, counting the coarse one
-  word: WordBits = 1,       // round each entry's width up to a multiple of this, such as 8
-  outputs: Bool,            // print each input and its checked output, in place of the tables
+  function: Function,  // recip, sqrt, rsqrt, cbrt, log2 on [1, 2); exp2, sin on [0, 1); or curve
+  input_bits: InputBits,  // the bits after the point in x, up to 20
+  output_bits: Int,  // the bits after the point in the result, up to 32 (0 for a curve only)
+  tables: TableCount = 4,  // the most tables to use, counting the coarse one
+  word: WordBits = 1,  // round each entry's width up to a multiple of this, such as 8
+  outputs: Bool,  // print each input and its checked output, in place of the tables
 }
+  where function is :curve or 1 <= output_bits <= max_output_bits,
+    "OUTPUT_BITS: has to be from 1 to 32",
+    0 <= output_bits <= max_output_bits, "OUTPUT_BITS: has to be from 0 to 32"
 
 Options is cli.Cli {
   function as "FUNCTION",
@@ -72,7 +78,7 @@ fn report(target: Target, options: Options) -> Text {
   // With --outputs, the lines have the outputs that passed the check, which are below the limit.
   claim if options.outputs {
     any check.checked_listing(checked, _) returned outputs {
-      checked == target
+      identical(checked, target)
         and result == output_lines(outputs)
         and every output in outputs { is_below_limit(target, output) }
     }
@@ -103,6 +109,13 @@ fn report(target: Target, options: Options) -> Text {
   if options.outputs { outputs_text(outputs) } else { text }
 }
 
+// Reads as far as the first line at fault. `each_line` would let a byte-order mark through.
+fn read_curve(options: Options) -> Curve {
+  var input = io.stdin(), reader = curve.Reader(1 << options.input_bits, options.output_bits)
+  while input.read_until('\n') is some(line) { reader.add_line(line) }
+  reader.finish()
+}
+
 fn main() -> u8 {
   // A report is made only for the function and widths that were asked for.
   claim before report(target, options) {
@@ -118,10 +131,16 @@ fn main() -> u8 {
   }
 
   options = cli.read<Options>("smalltables") catch e { return cli.report(e) }
+  var given = Curve.empty()
+  if options.function is :curve {
+    given = read_curve(options) catch e { return io.report(2, "smalltables: {e}") }
+  }
+
   target = Target {
     function: options.function,
     input_bits: options.input_bits,
     output_bits: options.output_bits,
+    curve: given,
   }
 
   io.with_stdout(add => add(report(target, options))) catch e {

@@ -1,5 +1,6 @@
 // These tests run the real main on a simulated machine.
 import server/scenarios { CommandResult, run_command }
+import ./helpers { formulas }
 
 fn with_tool(scene: fn()) { scenarios.run(main, autostart: false, scene) }
 
@@ -326,7 +327,7 @@ test "a function that has no limit keeps its highest output" with scenarios {
 
 // slow/every_width.sh does this for the wider inputs too.
 test "there's a design for every function and pair of widths, up to 8 input bits" {
-  function = each(Function.all)
+  function = each(formulas)
   for input_bits in 1..=8 {
     for output_bits in 1..=32 {
       options = Options { function, input_bits, output_bits, outputs: true }
@@ -350,5 +351,52 @@ test "a width that's out of range is refused" with scenarios {
     expect refusal("recip 0 8") == "smalltables: INPUT_BITS: has to be from 1 to 20 (see --help)"
     expect refusal("recip 8 33") == "smalltables: OUTPUT_BITS: has to be from 1 to 32 (see --help)"
     expect refusal("recip 8 0") == "smalltables: OUTPUT_BITS: has to be from 1 to 32 (see --help)"
+  })
+}
+
+test "only a curve may have no output bits" with scenarios {
+  with_tool(() => {
+    expect run_command("curve 1 0 --outputs", "-3\n5") == CommandResult { stdout: "0 -3\n1 5\n" }
+    expect refusal("curve 8 {each(-1, 33)}")
+      == "smalltables: OUTPUT_BITS: has to be from 0 to 32 (see --help)"
+  })
+}
+
+test "a curve that's at fault is refused, with the line and what's wrong" with scenarios {
+  (arguments, input, message) = each(
+    (
+      "curve 2 4",
+      "# falls, then rises by a hair\n3\n2\n2.00000000000000000001\noops\n",
+      "line 4: the values fall and then rise, but may only do one or the other",
+    ),
+    (
+      "curve 2 0",
+      "1\n2\n\n3\n4\n5\n",
+      "line 6: this is a value too many, as each input already has one",
+    ),
+    (
+      "curve 2 32",
+      "0\n255.9\n256\n300\n",
+      "line 3: in output units, a value has to be less than 2^40 from zero",
+    ),
+    ("curve 1 0", "\u{feff}0\n1\n", "line 1: expected a value, such as -40, 0.5 or 5.07e-06"),
+    ("curve 2 0 --outputs", "1\n2\n3\n", "too few values: found 3, but needed 4"),
+  )
+
+  with_tool(() => {
+    expect run_command(arguments, input)
+      == CommandResult { exit_code: 2, stderr: "smalltables: {message}\n" }
+  })
+}
+
+test "the other functions ignore standard input" with scenarios {
+  with_tool(() => {
+    expect run_command("sqrt 4 4", "oops") == run_command("sqrt 4 4")
+  })
+}
+
+test "the help gives the form for a curve" with scenarios {
+  with_tool(() => {
+    expect run_command("--help").stdout.contains("smalltables curve INPUT_BITS OUTPUT_BITS")
   })
 }

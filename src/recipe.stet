@@ -2,6 +2,7 @@
 // wide its numbers have to be.
 //
 // The search knows nothing of the cap. It's added to the winner, and only if that needs one.
+import ./curve { magnitude_bits }
 import ./design { Design }
 import ./target { Target, is_below_limit }
 
@@ -17,7 +18,7 @@ pub data Recipe {
 }
 
 pub fn Recipe.new(target: Target, design: Design) -> Recipe {
-  claim result.design == design
+  claim result.design == design and result.is_signed == target.is_signed()
 
   // There's a cap just when an output would reach the limit, and it's the highest that doesn't.
   claim (result.cap is none) == every input in 0..1 << target.input_bits {
@@ -29,24 +30,39 @@ pub fn Recipe.new(target: Target, design: Design) -> Recipe {
   }
 
   // Neither width has a bit to spare.
-  claim result.sum_bits == 0 or any input in 0..1 << target.input_bits {
-    design.exact_sum(input) >= 1 << (result.sum_bits - 1)
+  claim any input in 0..1 << target.input_bits {
+    not result.holds(result.sum_bits - 1, design.exact_sum(input))
   }
 
-  claim result.y_bits == 0
-    or any input in 0..1 << target.input_bits { result.output(input) >= 1 << (result.y_bits - 1) }
+  claim any input in 0..1 << target.input_bits {
+    not result.holds(result.y_bits - 1, result.output(input))
+  }
 
-  var highest_sum = 0
-  for input in 0..target.input_count() { highest_sum = max(highest_sum, design.sum(input)) }
+  var lowest_sum = design.sum(0), highest_sum = lowest_sum
+  for input in 1..target.input_count() {
+    sum = design.sum(input)
+    lowest_sum = min(lowest_sum, sum)
+    highest_sum = max(highest_sum, sum)
+  }
 
+  lowest_y = lowest_sum >> design.split.guard_bits
   highest_y = highest_sum >> design.split.guard_bits
   cap = if target.limit() is some(limit) and highest_y >= limit { limit - 1 } else { none }
+  top = cap else highest_y
+  is_signed = target.is_signed()
   Recipe {
     design,
-    sum_bits: highest_sum.bit_width(),
-    y_bits: (cap else highest_y).bit_width(),
+    sum_bits: width_for(lowest_sum, highest_sum, is_signed),
+    y_bits: width_for(min(lowest_y, top), top, is_signed),
     cap,
+    is_signed,
   }
+}
+
+// Returns the fewest bits that hold every number from `lowest` to `highest`.
+fn width_for(lowest: Int, highest: Int, is_signed: Bool) -> Width {
+  if not is_signed { return highest.bit_width() }
+  1 + max(magnitude_bits(lowest), magnitude_bits(highest))
 }
 
 // Says that the finished sum and the output fit in their widths. A sum that wraps along the way

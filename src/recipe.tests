@@ -1,17 +1,20 @@
 import ./design { Split, Table }
+import ./helpers { curve_target }
 import ./target { Function }
 
 // The recipe for a single table, with two input bits, three output bits and one guard bit.
 fn recipe_for(function: Function, sums: [Int]) -> Recipe {
-  design = Design {
+  Recipe(Target { function, input_bits: 2, output_bits: 3 }, design_for(sums))
+}
+
+fn design_for(sums: [Int]) -> Design {
+  Design {
     split: Split { input_bits: 2, coarse_bits: 2, guard_bits: 1, groups: [] },
     offset: 0,
     subtracts: false,
     coarse: Table { width: 8, entries: sums },
     corrections: [],
   }
-
-  Recipe(Target { function, input_bits: 2, output_bits: 3 }, design)
 }
 
 test "there's a cap only if an output would reach the limit, wherever that is" {
@@ -46,4 +49,22 @@ test "the widths are the fewest bits that hold the highest sum, and the highest 
   sums[each(0..4)] = highest_sum
   recipe = recipe_for(function, sums)
   expect recipe.sum_bits == sum_bits and recipe.y_bits == y_bits
+}
+
+test "a signed curve's widths are the fewest bits in two's complement, after the cap" {
+  (lowest_sum, highest_sum, sum_bits, y_bits) = each(
+    (0, 0, 1, 1),
+    (-1, 0, 1, 1),
+    (-2, 1, 2, 1),
+    (-3, 1, 3, 2),
+    (-16, -9, 5, 4),
+    (-16, 15, 5, 4),
+    (-1, 16, 6, 4),
+  )
+
+  var sums = [lowest_sum; 4]
+  sums[each(0..4)] = highest_sum
+  recipe = Recipe(curve_target(["-8", "0", "0", "7.5"]), design_for(sums))
+  expect recipe.is_signed and recipe.sum_bits == sum_bits and recipe.y_bits == y_bits
+  expect recipe.cap == if highest_sum == 16 { some(7) } else { none }
 }

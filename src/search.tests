@@ -1,10 +1,10 @@
 import ./check
+import ./helpers { formulas }
 import ./recipe { Recipe }
-import ./target { Function }
 
 test "each finalist passes the check, and has more tables and less memory than the last" {
   target = Target {
-    function: each(Function.all),
+    function: each(formulas),
     input_bits: each(1, 2, 7),
     output_bits: each(1, 7, 32),
   }
@@ -77,7 +77,7 @@ fn with_each_next_group(split: Split) -> List<Split> {
 test "the search finds what fitting every split finds" {
   (input_bits, max_tables) = each((1, 4), (3, 4), (5, 4), (7, 3), (10, 2))
   output_bits = each(1, input_bits, input_bits + 3, 32)
-  target = Target { function: each(Function.all), input_bits, output_bits }
+  target = Target { function: each(formulas), input_bits, output_bits }
   expect finalists(target, max_tables) == plain_finalists(target, max_tables)
 }
 
@@ -93,7 +93,7 @@ test "with whole words, each width is rounded up before the splits are compared"
 
 // A comparison with the plain search only notices a bad shortcut if it loses a winner.
 test "no shortcut rules out a split that fits, or overstates its size" {
-  target = Target { function: each(Function.all), input_bits: 6, output_bits: each(2, 6, 9) }
+  target = Target { function: each(formulas), input_bits: 6, output_bits: each(2, 6, 9) }
   samples = Samples(target)
   for split in every_split(target, each(0..3)) {
     design = samples.fit(split) else continue

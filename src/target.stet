@@ -1,5 +1,6 @@
 // What a design has to compute: a function, its widths, and its exact value at each input.
 import math { pi }
+import ./curve { Curve }
 import ./series
 
 pub const max_input_bits = 20
@@ -8,22 +9,30 @@ pub const max_input_bits = 20
 pub const max_output_bits = 32
 
 pub type InputBits = Int where 1 <= it <= max_input_bits, "has to be from 1 to 20"
-pub type OutputBits = Int where 1 <= it <= max_output_bits, "has to be from 1 to 32"
+pub type OutputBits = Int where 0 <= it <= max_output_bits
 
 // x runs from `start` up to, but not including, `start + 1`. Each function only rises or only falls
-// there, which the search relies on.
-pub table Function | formula: Str    | start: Int | is_falling: Bool | bends_most_at_end: Bool {
-  recip            | "1/x"           | 1          | true             | false
-  sqrt             | "sqrt(x)"       | 1          | false            | false
-  rsqrt            | "1/sqrt(x)"     | 1          | true             | false
-  cbrt             | "cbrt(x)"       | 1          | false            | false
-  log2             | "log2(x)"       | 1          | false            | false
-  exp2             | "2^x"           | 0          | false            | true
-  sin              | "sin(x pi / 2)" | 0          | false            | true
+// there, which the search relies on. A curve has no x, as its values are given.
+pub table Function | formula: Str    | start: Int = 0 | bends_most_at_end: Bool = false {
+  recip            | "1/x"           | 1              | false
+  sqrt             | "sqrt(x)"       | 1              | false
+  rsqrt            | "1/sqrt(x)"     | 1              | false
+  cbrt             | "cbrt(x)"       | 1              | false
+  log2             | "log2(x)"       | 1              | false
+  exp2             | "2^x"           | 0              | true
+  sin              | "sin(x pi / 2)" | 0              | true
+  curve            | "the curve's value at input i"
 }
 
 // The input i stands for x = start + i / 2^input_bits, and the output y for y / 2^output_bits.
-pub data Target { function: Function, input_bits: InputBits, output_bits: OutputBits }
+pub data Target {
+  function: Function,
+  input_bits: InputBits,
+  output_bits: OutputBits,
+  curve: Curve = Curve.empty(),
+}
+  where curve.values.size == if function is :curve { 1 << input_bits } else { 0 },
+    function is :curve or output_bits >= 1
 
 // The true value in output units, rounded down and up. These are the only outputs that are less
 // than one unit from it. They're equal if it's a whole number.
@@ -31,11 +40,23 @@ pub data Reference { floor: Int, ceiling: Int }
 
 pub fn Target.input_count(self) -> Size { 1 << @input_bits }
 
+pub fn Target.is_falling(self) -> Bool {
+  match @function {
+    :recip | :rsqrt => true
+    :sqrt | :cbrt | :log2 | :exp2 | :sin => false
+    :curve => @curve.is_falling
+  }
+}
+
+// Returns true if any true value is below zero.
+pub fn Target.is_signed(self) -> Bool { @function is :curve and @curve.is_signed }
+
 // Returns the number that every output has to be below, if the function has one.
 pub fn Target.limit(self) -> Int? {
   match @function {
     :log2 | :sin => 1 << @output_bits
     :exp2 => 2 << @output_bits
+    :curve => 1 << @curve.limit_bits
     :recip | :sqrt | :rsqrt | :cbrt => none
   }
 }
@@ -51,6 +72,7 @@ pub fn Target.estimate(self, input: Int) -> F64 {
     :log2 => x.log2()
     :exp2 => x.exp2()
     :sin => (x * pi / 2.0).sin()
+    :curve => return @curve.values[input].estimate
   }
 
   value * F64(1 << @output_bits)
@@ -73,6 +95,7 @@ pub spec fn is_within_one_unit(target: Target, input: Int, y: Int) -> Bool {
     :log2 => surrounds(target, input, below, above, series.log2(t))
     :exp2 => surrounds(target, input, below, above, series.exp2(t))
     :sin => surrounds(target, input, below, above, series.sin(t))
+    :curve => target.curve.values.get(input) is some(value) and value.floor <= y <= value.ceiling
   }
 }
 
@@ -84,11 +107,13 @@ spec fn surrounds(target: Target, input: Int, below: Int, above: Int, value: Int
 }
 
 // Says that y stands for less than 1 for a sine or a logarithm, and less than 2 for a power of two,
-// as their true values do. So it fits in the bits that those values need.
+// as their true values do, or that it's below a curve's own limit. So it fits in the bits that
+// those values need.
 pub spec fn is_below_limit(target: Target, y: Int) -> Bool {
   match target.function {
     :log2 | :sin => y < 1 << target.output_bits
     :exp2 => y < 2 << target.output_bits
+    :curve => y < 1 << target.curve.limit_bits
     :recip | :sqrt | :rsqrt | :cbrt => true
   }
 }
@@ -117,6 +142,7 @@ pub fn Target.reference(self, input: Int) -> Reference {
     :log2 => @round_series(input, series.log2(t))
     :exp2 => @round_series(input, series.exp2(t))
     :sin => @round_series(input, series.sin(t))
+    :curve => Reference { floor: @curve.values[input].floor, ceiling: @curve.values[input].ceiling }
   }
 }
 

@@ -1,3 +1,5 @@
+import ./helpers { Formula, formulas }
+
 fn rounded(
   function: Function,
   input_bits: InputBits,
@@ -25,7 +27,15 @@ test "a whole value allows only itself" {
   expect rounded(:cbrt, 6, 8, 61) == (320, 320)  // cbrt(125/64) = 5/4
 }
 
-test "a reference is the rounded value of the floating-point function" (target: Target, bits: u32) {
+type FormulaBits = OutputBits where it >= 1
+
+test "a reference is the rounded value of the floating-point function" (
+  function: Formula,
+  input_bits: InputBits,
+  output_bits: FormulaBits,
+  bits: u32,
+) {
+  target = Target { function, input_bits, output_bits }
   input = Int(bits) % target.input_count()
   reference = target.reference(input)
   expect reference.ceiling - reference.floor is 0 | 1
@@ -35,9 +45,9 @@ test "a reference is the rounded value of the floating-point function" (target: 
 }
 
 test "each function only rises or only falls" {
-  target = Target { function: each(Function.all), input_bits: 8, output_bits: 32 }
+  target = Target { function: each(formulas), input_bits: 8, output_bits: 32 }
   for input in 1..256 {
     expect (target.reference(input).floor < target.reference(input - 1).floor)
-      == target.function.is_falling
+      == target.is_falling()
   }
 }

@@ -14,7 +14,7 @@ spec fn Samples.term(self, split: Split, group: Group, cell: Int, value: Int) ->
     -@slope_entry(group, split.guard_bits, row, half - 1 - value) - 1
   }
 
-  if @target.function.is_falling { -t } else { t }
+  if @target.is_falling() { -t } else { t }
 }
 
 // What the first `count` groups add to the sum in a cell, if their bits together are `index`.
@@ -257,7 +257,7 @@ proof fn ends_mirror(samples: Samples, split: Split, count: Int, cell: Int) {
   spec last = (1 << split.bits_below(0)) - 1
   claim samples.total(split, count, cell, 0)
       + samples.total(split, count, cell, last >> split.bits_below(count))
-    == if samples.target.function.is_falling { count } else { -count }
+    == if samples.target.is_falling() { count } else { -count }
 
   if count == 0 { return }
   ends_mirror(samples, split, count - 1, cell)
@@ -274,5 +274,5 @@ proof fn bits_are_ones(ones: Int, shift: Int, bits: Int) {
 // What a rival's sums at the two ends of a cell add up to.
 spec fn Samples.doubled_base(self, rival: Design, cell: Int) -> Int {
   count = rival.split.groups.size
-  2 * base_of(rival, cell) + if @target.function.is_falling { count } else { -count }
+  2 * base_of(rival, cell) + if @target.is_falling() { count } else { -count }
 }
