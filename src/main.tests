@@ -400,3 +400,198 @@ test "the help gives the form for a curve" with scenarios {
     expect run_command("--help").stdout.contains("smalltables curve INPUT_BITS OUTPUT_BITS")
   })
 }
+
+const signed_steps = recipe_steps.replace(
+  "sum may be unsigned, with sum_bits bits, and wrap along the way. y fits in y_bits bits.",
+  "sum and y are signed, with sum_bits and y_bits bits. sum may wrap along the way, and >> rounds down.",
+)
+
+fn one_to_a_line(values: Str, ending: Str = "\n") -> Text {
+  values.words().map(value => value + ending).join("")
+}
+
+const temperatures = """
+  51.959 51.241 50.535 49.841 49.159 48.487 47.826 47.174 46.532 45.900 45.276 44.660 44.052
+  43.452 42.860 42.274 41.696 41.124 40.558 39.998 39.444 38.896 38.353 37.815 37.282 36.754
+  36.231 35.712 35.197 34.686 34.179 33.676 33.177 32.681 32.188 31.698 31.212 30.728 30.247
+  29.769 29.293 28.820 28.349 27.880 27.413 26.948 26.485 26.023 25.564 25.106 24.649 24.193
+  23.739 23.286 22.834 22.383 21.933 21.483 21.034 20.586 20.138 19.690 19.243 18.796 18.349
+  17.902 17.455 17.007 16.560 16.112 15.663 15.214 14.764 14.313 13.861 13.409 12.955 12.499
+  12.043 11.585 11.125 10.664 10.200 9.735 9.268 8.798 8.326 7.851 7.373 6.893 6.409 5.923 5.433
+  4.939 4.441 3.940 3.434 2.924 2.409 1.889 1.364 0.833 0.296 -0.246 -0.795 -1.351 -1.914 -2.485
+  -3.063 -3.650 -4.246 -4.852 -5.467 -6.093 -6.731 -7.380 -8.043 -8.719 -9.410 -10.116 -10.839
+  -11.580 -12.341 -13.123 -13.927 -14.756 -15.611 -16.496
+  """
+
+test "a falling curve that crosses zero is signed, and its corrections are subtracted"
+    with scenarios {
+  with_tool(() => {
+    stdout = """
+      # The smallest design for each number of tables that saves memory. The last is chosen.
+      # tables      bits  saving  split of the input, from its top bit
+      #      1      1024    1.0x  7 coarse
+      #      2       256    4.0x  4 coarse + 3 in 8 rows
+      #      3       188    5.4x  4 coarse + 1 in 8 rows + 2 in 2 rows
+      #      4       184    5.6x  3 coarse + 2 in 8 rows + 1 in 4 rows + 1 in 2 rows
+
+      # y / 2^1 is the curve's value at input i. Sizes are in bits.
+      {signed_steps}
+
+      function=curve input_bits=7 output_bits=1
+      guard_bits=2 offset=-86 corrections=subtracted
+      sum_bits=10 y_bits=8 cap=none signed=yes
+
+      coarse index_bits=3 entries=8 width=9 size=72
+        462, 386, 323, 263, 206, 146,  81,   0,
+
+      correction row_bits=3 group_bits=2 shift=2 entries=16 width=6 size=96
+        10, 31,  8, 25,  7, 23,  7, 21,
+         7, 21,  7, 22,  8, 25, 11, 33,
+
+      correction row_bits=2 group_bits=1 shift=1 entries=4 width=3 size=12
+        4, 3, 3, 5,
+
+      correction row_bits=1 group_bits=1 shift=0 entries=2 width=2 size=4
+        2, 2,
+
+      total size=184
+
+      """
+
+    input = "# degrees Celsius\n" + one_to_a_line(temperatures)
+    expect run_command("curve 7 1", input) == CommandResult { stdout }
+  })
+}
+
+const gamma = """
+  0 2.35213e-05 0.000108076 0.000263711 0.000496586 0.000811327 0.0012117 0.0017009 0.00228171
+  0.00295662 0.00372788 0.00459755 0.00556751 0.00663953 0.00781527 0.00909626 0.010484 0.0119798
+  0.0135851 0.015301 0.0171288 0.0190697 0.0211248 0.023295 0.0255816 0.0279853 0.0305073
+  0.0331484 0.0359095 0.0387916 0.0417954 0.0449219 0.0481717 0.0515457 0.0550447 0.0586694
+  0.0624206 0.0662988 0.070305 0.0744396 0.0787035 0.0830972 0.0876215 0.0922768 0.097064 0.101983
+  0.107036 0.112222 0.117542 0.122997 0.128587 0.134313 0.140175 0.146174 0.15231 0.158584
+  0.164997 0.171548 0.178239 0.18507 0.192041 0.199153 0.206407 0.213802 0.221339 0.229019
+  0.236842 0.244809 0.252919 0.261174 0.269574 0.278119 0.28681 0.295646 0.304629 0.31376 0.323037
+  0.332462 0.342035 0.351756 0.361626 0.371646 0.381815 0.392133 0.402603 0.413222 0.423993
+  0.434915 0.445989 0.457215 0.468593 0.480124 0.491808 0.503645 0.515636 0.527781 0.540081
+  0.552535 0.565144 0.577909 0.590829 0.603906 0.617138 0.630527 0.644074 0.657777 0.671638
+  0.685656 0.699833 0.714168 0.728662 0.743315 0.758127 0.773098 0.78823 0.803521 0.818973
+  0.834586 0.850359 0.866294 0.882391 0.898649 0.915069 0.931651 0.948396 0.965304 0.982375
+  0.999609
+  """
+
+test "a curve that stays below 256 units never gives 256" with scenarios {
+  with_tool(() => {
+    stdout = """
+      # The smallest design for each number of tables that saves memory. The last is chosen.
+      # tables      bits  saving  split of the input, from its top bit
+      #      1      1024    1.0x  7 coarse
+      #      2       352    2.9x  5 coarse + 2 in 16 rows
+
+      # y / 2^8 is the curve's value at input i. Sizes are in bits.
+      {recipe_steps}
+
+      function=curve input_bits=7 output_bits=8
+      guard_bits=0 offset=1 corrections=added
+      sum_bits=9 y_bits=8 cap=255
+
+      coarse index_bits=5 entries=32 width=8 size=256
+          0,   0,   0,   1,   3,   4,   7,  10,
+         13,  17,  21,  26,  32,  37,  44,  51,
+         59,  67,  76,  86,  96, 107, 118, 130,
+        142, 156, 169, 184, 199, 215, 232, 249,
+
+      correction row_bits=4 group_bits=2 shift=0 entries=32 width=3 size=96
+        0, 0, 0, 0, 0, 0, 0, 1,
+        0, 1, 0, 1, 0, 2, 0, 2,
+        1, 3, 1, 3, 1, 4, 1, 4,
+        1, 4, 1, 5, 1, 5, 2, 6,
+
+      total size=352
+
+      """
+
+    input = one_to_a_line(gamma, "\r\n")
+    expect run_command("curve 7 8 --tables 2", input) == CommandResult { stdout }
+  })
+}
+
+const signed_byte = """
+  -128.00 -122.78 -117.56 -112.34 -107.13 -101.93 -96.74 -91.56 -86.39 -81.24 -76.10 -70.98 -65.89
+  -60.81 -55.76 -50.74 -45.74 -40.78 -35.84 -30.94 -26.08 -21.25 -16.46 -11.71 -7.00 -2.34 2.28
+  6.85 11.37 15.84 20.26 24.62 28.93 33.19 37.38 41.51 45.59 49.60 53.54 57.42 61.23 64.98 68.65
+  72.25 75.78 79.24 82.62 85.92 89.15 92.29 95.36 98.35 101.25 104.07 106.81 109.46 112.03 114.51
+  116.90 119.20 121.41 123.53 125.56 127.50
+  """
+
+test "a curve from -128 to 127.5 fits in a signed byte" with scenarios {
+  with_tool(() => {
+    stdout = """
+      # The smallest design for each number of tables that saves memory. The last is chosen.
+      # tables      bits  saving  split of the input, from its top bit
+      #      1       512    1.0x  6 coarse
+      #      2       176    2.9x  4 coarse + 2 in 8 rows
+
+      # y / 2^0 is the curve's value at input i. Sizes are in bits.
+      {signed_steps}
+
+      function=curve input_bits=6 output_bits=0
+      guard_bits=0 offset=-120 corrections=added
+      sum_bits=9 y_bits=8 cap=127 signed=yes
+
+      coarse index_bits=4 entries=16 width=8 size=128
+          0,  21,  42,  62,  82, 101, 120, 138,
+        156, 172, 187, 201, 214, 226, 236, 245,
+
+      correction row_bits=3 group_bits=2 shift=0 entries=16 width=3 size=48
+        2, 7, 2, 7, 2, 7, 2, 6,
+        2, 6, 1, 5, 1, 4, 1, 3,
+
+      total size=176
+
+      """
+
+    input = one_to_a_line(signed_byte)
+    expect run_command("curve 6 0 --tables 2", input) == CommandResult { stdout }
+  })
+}
+
+const signed_byte_outputs = [
+  -128, -123, -118, -113, -107, -102, -97, -92, -86, -81, -76, -71, -66, -61, -56, -51, -46, -41,
+  -36, -31, -27, -22, -17, -12, -7, -3, 2, 6, 11, 15, 20, 24, 29, 33, 38, 42, 45, 49, 54, 58, 61,
+  65, 68, 72, 75, 79, 82, 86, 89, 92, 95, 98, 101, 104, 107, 110, 112, 114, 117, 119, 121, 123,
+  126, 127,
+]
+
+test "--outputs prints a curve's signed and capped outputs" with scenarios {
+  with_tool(() => {
+    expect run_command("curve 6 0 --tables 2 --outputs", one_to_a_line(signed_byte))
+      == CommandResult { stdout: numbered(signed_byte_outputs) }
+  })
+}
+
+test "a curve's values mean exactly what's written" with scenarios {
+  with_tool(() => {
+    stdout = """
+      # The smallest design for each number of tables that saves memory. The last is chosen.
+      # tables      bits  saving  split of the input, from its top bit
+      #      1         2    1.0x  1 coarse + 1 ignored
+
+      # y / 2^0 is the curve's value at input i. Sizes are in bits.
+      {recipe_steps}
+
+      function=curve input_bits=2 output_bits=0
+      guard_bits=0 offset=0 corrections=added
+      sum_bits=1 y_bits=1 cap=none
+
+      coarse index_bits=1 entries=2 width=1 size=2
+        0, 1,
+
+      total size=2
+
+      """
+
+    input = "\t-0.0 \n\n  # just under 1\n0.99999999999999999999\n.173E1\n+1.87"
+    expect run_command("curve 2 0", input) == CommandResult { stdout }
+  })
+}
