@@ -16,7 +16,7 @@ import ./target { Function, InputBits, Target, is_below_limit, is_within_one_uni
 data Options {
   function: Function,  // recip, sqrt, rsqrt, cbrt, log2 on [1, 2); exp2, sin on [0, 1); or curve
   input_bits: InputBits,  // the bits after the point in x, up to 20
-  output_bits: Int,  // the bits after the point in the result, up to 32 (0 for a curve only)
+  output_bits: Int,  // the bits after the point in the result, up to 32; a curve may have 0
   tables: TableCount = 4,  // the most tables to use, counting the coarse one
   word: WordBits = 1,  // round each entry's width up to a multiple of this, such as 8
   outputs: Bool,  // print each input and its checked output, in place of the tables

@@ -1,19 +1,21 @@
 #!/usr/bin/env python3
 """Uses the built program's tables as a stranger would, by following the recipe in the listing.
 
-The recipe's own lines are run as Python, and the true values are those of the formula above it. For
-each case, the outputs have to be those that the program checked, less than one unit from the
-true values, and below any limit. They have to be the same with a sum that wraps at its printed
-width. The sizes, widths and cap have to be true too. Nothing here is shared with the program.
-Cases that are given as arguments replace those below.
+The recipe's own lines are run as Python, and the true values are those of the formula above it, or a
+curve's as they were written. For each case, the outputs have to be those that the program checked,
+less than one unit from the true values, and within any limit. They have to be the same with a sum
+that wraps at its printed width. The sizes, widths and cap have to be true too. Nothing here is
+shared with the program. Cases that are given as arguments replace those below.
 """
 import math
 import os
+import random
 import re
 import subprocess
 import sys
 from concurrent.futures import ProcessPoolExecutor
 from decimal import Decimal, getcontext
+from fractions import Fraction
 
 CASES = [
     "recip 1 1",
@@ -34,7 +36,29 @@ CASES = [
     "exp2 7 4 --tables 2",
     "sin 16 1",
     "sin 18 32",
+    "arctangent 12 10",
+    "arctangent 10 32 --word 8",
+    "gamma 12 8",
+    "corner 11 9 --tables 6",
+    "freezer 10 4",
+    "zero 3 0",
+    "hair 4 32",
+    "widest 10 0",
+    "widest 16 32 --word 22",
+    *(f"random{seed} {1 + seed % 8} {seed % 33} --word {1 + seed % 5 * 7}" for seed in range(200)),
 ]
+
+# A case that names one of these runs `curve`. Each writes the value at x, which runs from 0 up to
+# 1, given the number of output bits.
+CURVES = {
+    "arctangent": lambda x, m: repr(math.atan(8 * x - 4)),
+    "gamma": lambda x, m: f"{x**2.2:.6g}",
+    "corner": lambda x, m: f"{max(0.3 - x, -0.125):+.4f}",
+    "freezer": lambda x, m: f"{-18 - 14 * x * x:.3E}",
+    "zero": lambda x, m: "-0.0",
+    "hair": lambda x, m: f"{-x}e-999",
+    "widest": lambda x, m: repr((x - 0.4987) * 1.99 * 2 ** (40 - m)),
+}
 
 # What README.md promises: each function's formula, and where x starts.
 FUNCTIONS = {
@@ -70,6 +94,11 @@ OTHERS = {
 
 MEANING = r"# y / 2\^(\d+) is (.+), where x = (\d+) \+ i / 2\^(\d+)\. Sizes are in bits\."
 
+SIGNED = (
+    "sum and y are signed, with sum_bits and y_bits bits. "
+    "sum may wrap along the way, and >> rounds down."
+)
+
 # The recipe's phrases that are in English, and the same in Python, whose ~t is also -t - 1. If one
 # is reworded, the recipe no longer compiles.
 PHRASES = {
@@ -80,12 +109,46 @@ PHRASES = {
     "if there is a cap": "if cap != 'none' else y",
     "sum may be unsigned, with sum_bits bits, and wrap along the way.": "  return sum, y",
     "y fits in y_bits bits.": "",
+    SIGNED: "  return sum, y",
 }
 
 
-def run(arguments):
+def random_values(seed, n, m):
+    """Returns a curve whose values are often whole numbers of units, or a hair from them."""
+    rng = random.Random(seed)
+    top = 1 << rng.randrange(40)
+    low, high = rng.choice([(0, top), (-top, top), (-top, 0)])
+    power = rng.choice([0, 1, 1, 1.1, 2])
+    values = []
+    for i in range(1 << n):
+        units = low + (high - low) * Fraction((i / ((1 << n) - 1)) ** power)
+        if seed % 3 == 0:
+            units = round(units) + rng.choice([-1, 0, 1]) * Fraction(1, 10**30)
+        values.append(round(units * 10**70 / 2**m))
+    return [f"{value}e-70" for value in sorted(values, reverse=rng.random() < 0.5)]
+
+
+def curve_values(name, n, m):
+    """Returns a curve's values as they're written, or none for a function that's built in."""
+    if name.startswith("random"):
+        return random_values(int(name.removeprefix("random")), n, m)
+    return [CURVES[name](i / 2**n, m) for i in range(1 << n)] if name in CURVES else []
+
+
+def run(arguments, values):
     command = [os.environ["PROGRAM"], *arguments.split()]
-    return subprocess.run(command, check=True, stdout=subprocess.PIPE, text=True).stdout
+    lines = "\n".join(values)
+    return subprocess.run(command, input=lines, check=True, stdout=subprocess.PIPE, text=True).stdout
+
+
+def wrap(number, bits, is_signed):
+    lowest = -(1 << (bits - 1)) if is_signed else 0
+    return (number - lowest) % (1 << bits) + lowest
+
+
+def fewest_bits(numbers, is_signed):
+    ends = min(numbers), max(numbers)
+    return next(b for b in range(is_signed, 64) if all(wrap(n, b, is_signed) == n for n in ends))
 
 
 def parse(listing):
@@ -105,17 +168,19 @@ def parse(listing):
 def follow(recipe, heading, coarse, corrections, is_narrow):
     """Returns the function that the recipe describes, which gives the finished sum and the output.
 
-    It sees only what the listing has. A narrow one keeps both in unsigned numbers of their widths.
+    It sees only what the listing has. A narrow one keeps both in numbers of their widths.
     """
     source = "".join(line.removeprefix("# ") + "\n" for line in recipe)
     for english, python in PHRASES.items():
         source = source.replace(english, python)
     if is_narrow:
-        source, count = re.subn(r" sum = (.+)", r" sum = (\1) % (1 << sum_bits)", source)
+        source, count = re.subn(r" sum = (.+)", r" sum = wrap(\1, sum_bits, is_signed)", source)
         assert count == 2
-        source = source.replace("return sum, y", "return sum, y % (1 << y_bits)")
+        source = source.replace("return sum, y", "return sum, wrap(y, y_bits, is_signed)")
     names = {
         **heading,
+        "wrap": wrap,
+        "is_signed": heading.get("signed") == "yes",
         "index_bits": coarse["index_bits"],
         "coarse": by_index(coarse),
         "correction_tables": [
@@ -148,7 +213,9 @@ def is_within_one_unit(formula, x, n, m, y):
 def check(case):
     function, n, m = case.split()[:3]
     n, m = int(n), int(m)
-    listing = run(case)
+    written = curve_values(function, n, m)
+    arguments = case.replace(function, "curve") if written else case
+    listing = run(arguments, written)
     heading, coarse, *corrections, total = parse(listing)
     for table in [coarse, *corrections]:
         assert table["entries"] == len(table["values"]), case
@@ -158,27 +225,42 @@ def check(case):
 
     comparison, (meaning, *recipe) = (part.splitlines() for part in listing.split("\n\n")[:2])
     assert comparison[-1].split()[1:3] == [str(1 + len(corrections)), str(total["size"])], case
-    output_bits, formula, start, input_bits = re.fullmatch(MEANING, meaning).groups()
-    assert (formula, int(start)) == FUNCTIONS[function], case
-    assert (int(input_bits), int(output_bits)) == (n, m), case
+    values = [Fraction(value) * 2**m for value in written]
+    if values:
+        assert meaning == f"# y / 2^{m} is the curve's value at input i. Sizes are in bits.", case
+        assert (heading["corrections"] == "subtracted") == (values[-1] < values[0]), case
+        least, greatest = min(values), max(values)
+        limit = next(1 << k for k in range(41) if -(1 << k) <= least and greatest < 1 << k)
+    else:
+        output_bits, formula, start, input_bits = re.fullmatch(MEANING, meaning).groups()
+        assert (formula, int(start)) == FUNCTIONS[function], case
+        assert (int(input_bits), int(output_bits)) == (n, m), case
+        limit = LIMITS[function] << m if function in LIMITS else math.inf
+
+    is_signed = any(value < 0 for value in values)
+    assert heading.get("signed") == ("yes" if is_signed else None), case
+    assert (recipe[-1] == "# " + SIGNED) == is_signed, case
 
     exact = follow(recipe, heading, coarse, corrections, is_narrow=False)
     narrow = follow(recipe, heading, coarse, corrections, is_narrow=True)
-    limit = LIMITS[function] << m if function in LIMITS else math.inf
-    highest_sum = highest_y = 0
-    lines = run(case + " --outputs").splitlines()
+    sums, outputs = [], []
+    lines = run(arguments + " --outputs", written).splitlines()
     assert len(lines) == 1 << n, case
     for i, line in enumerate(lines):
         finished_sum, y = exact(i)
         assert narrow(i) == (finished_sum, y), (case, i)
         assert line == f"{i} {y}", (case, i)
-        assert is_within_one_unit(formula, (int(start) << n) + i, n, m, y), (case, i)
-        assert y < limit, (case, i)
-        highest_sum, highest_y = max(highest_sum, finished_sum), max(highest_y, y)
+        if values:
+            assert y - 1 < values[i] < y + 1, (case, i)
+        else:
+            assert is_within_one_unit(formula, (int(start) << n) + i, n, m, y), (case, i)
+        assert -limit <= y < limit, (case, i)
+        sums.append(finished_sum)
+        outputs.append(y)
 
-    assert heading["sum_bits"] == highest_sum.bit_length(), case
-    assert heading["y_bits"] == highest_y.bit_length(), case
-    needs_cap = highest_sum >> heading["guard_bits"] >= limit
+    assert heading["sum_bits"] == fewest_bits(sums, is_signed), case
+    assert heading["y_bits"] == fewest_bits(outputs, is_signed), case
+    needs_cap = max(sums) >> heading["guard_bits"] >= limit
     assert heading["cap"] == (limit - 1 if needs_cap else "none"), case
 
 
