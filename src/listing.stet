@@ -6,6 +6,9 @@ import ./target { Function, InputBits, OutputBits, Target }
 
 const entries_per_line = 8
 
+// An entry has up to 63 bits, and rounding that up to whole words adds up to 31.
+const max_entry_width = 63 + 31
+
 // What a listing says that it's for. It doesn't have a curve's values.
 pub data Heading { function: Function, input_bits: InputBits, output_bits: OutputBits }
 
@@ -136,7 +139,7 @@ fn read_table(edit scanner: Scanner, entry_count: Size) -> Table {
 
   expect_field(edit scanner, "entries", entry_count)
   width = read_field(edit scanner, "width")
-  if width is not 1..=64 { fail out_of_range(scanner) }
+  if width < 1 or width > max_entry_width { fail out_of_range(scanner) }
   expect_field(edit scanner, "size", entry_count * width)
   var entries = List<Int>()
   for _ in 0..entry_count {

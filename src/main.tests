@@ -595,3 +595,11 @@ test "a curve's values mean exactly what's written" with scenarios {
     expect run_command("curve 2 0", input) == CommandResult { stdout }
   })
 }
+
+test "a curve gets a design even if whole words make an entry wider than 64 bits" with scenarios {
+  with_tool(() => {
+    input = List.filled_by(256, i => "{600_000_000_014 * (i - 128) + i * i % 89}e-2\n").join("")
+    result = run_command("curve 8 0 --word 22", input)
+    expect result.exit_code == 0 and result.stdout.contains(" width=66 ")
+  })
+}
