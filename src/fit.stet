@@ -17,6 +17,7 @@ pub type Samples {
   word_bits: WordBits,
   references: List<Reference>,
   estimates: List<F64>,
+  steepest_rows: Map<Group, Int> = Map(),  // only for a curve
 }
   claim @references.size == 1 << @target.input_bits
 
@@ -29,12 +30,14 @@ pub fn Samples.new(target: Target, word_bits: WordBits = 1) -> Samples {
     if result.is_tried(design) and design.is_right_for(target) { result.is_rival(design) }
   }
 
-  samples = Samples {
+  var samples = Samples {
     target,
     word_bits,
     references: parallel.filled_by(target.input_count(), input => target.reference(input)),
     estimates: parallel.filled_by(target.input_count(), input => target.estimate(input)),
   }
+
+  if target.function is :curve { samples.steepest_rows = samples.find_steepest_rows() }
 
   prove every design: Design {
     if samples.is_tried(design) and design.is_right_for(target) { samples.is_rival(design) }
@@ -234,28 +237,54 @@ fn Samples.doubled_range(self, split: Split, cell: Int) -> Range {
   }
 }
 
-// Returns a size that the group's table can't be under, from the last entries of its end rows.
+// Returns a size that the group's table can't be under, from the last entry of its steepest row.
 pub fn Samples.least_correction_size(self, group: Group, guard_bits: GuardBits) -> Int {
   claim every values: Table {
     if @is_table_for(group, guard_bits, values) { result <= values.entries.size * values.width }
   }
 
-  slope = max(@slope(group, guard_bits, 0), @slope(group, guard_bits, (1 << group.row_bits) - 1))
-  entry = correction_entry(slope, group.row_length() - 1)
-  spec column = group.row_length() - 1
-  spec last_row = (1 << group.row_bits) - 1
-  prove entry == @slope_entry(group, guard_bits, 0, column)
-    or entry == @slope_entry(group, guard_bits, last_row, column)
-  proof entry_is_at(0, column, group.row_bits, group.bits - 1)
-  proof entry_is_at(last_row, column, group.row_bits, group.bits - 1)
+  row = @steepest_row(group)
+  column = group.row_length() - 1
+  entry = correction_entry(@slope(group, guard_bits, row), column)
+  prove entry == @slope_entry(group, guard_bits, row, column)
+  proof entry_is_at(row, column, group.row_bits, group.bits - 1)
   prove every values: Table {
     if @is_table_for(group, guard_bits, values) {
-      entry == values.entries[column]
-        or entry == values.entries[(last_row << (group.bits - 1)) + column]
+      entry == values.entries[(row << (group.bits - 1)) + column]
     }
   }
 
   @width_for(entry) * group.entry_count()
+}
+
+// A formula is steepest at one of its ends, but a curve may be steepest anywhere.
+fn Samples.steepest_row(self, group: Group) -> Int {
+  claim 0 <= result < 1 << group.row_bits
+
+  last = (1 << group.row_bits) - 1
+  if @target.function is not :curve {
+    return if @slope(group, 0, 0) > @slope(group, 0, last) { 0 } else { last }
+  }
+
+  row = @steepest_rows.get(group) else panic("every group has been looked at")
+  if row < 0 or row > last { panic("it's one of the group's rows") }
+  row
+}
+
+// Looks at every row of every group. That's about four slopes for each input.
+fn Samples.find_steepest_rows(self) -> Map<Group, Int> {
+  var rows = Map<Group, Int>()
+  for row_bits in 0..@target.input_bits {
+    for bits in 1..=@target.input_bits - row_bits {
+      for shift in 0..=@target.input_bits - row_bits - bits {
+        group = Group { bits, shift, row_bits }
+        slopes = List.filled_by(1 << row_bits, row => @slope(group, 0, row))
+        rows[group] = slopes.find_max_by(slope => slope) else panic("a table has a row")
+      }
+    }
+  }
+
+  rows
 }
 
 // Cells are tried from the end where the function bends most, since a split that's going to fail

@@ -1,5 +1,5 @@
 import ./check
-import ./helpers { formulas }
+import ./helpers { curve_target, formulas }
 import ./recipe { Recipe }
 
 test "each finalist passes the check, and has more tables and less memory than the last" {
@@ -105,6 +105,40 @@ test "no shortcut rules out a split that fits, or overstates its size" {
 
     for count in 0..=split.groups.size {
       expect samples.may_fit(Split { ..split, groups: split.groups[..count] })
+    }
+  }
+}
+
+// Each has 32 values.
+fn awkward_curves() -> List<Target> {
+  [
+    curve_of(i => (F64(i - 13) / 4.0).atan() * 40.0),
+    curve_of(i => -(F64(i - 16) / 9.0).atan() * 300.0),
+    curve_of(i => max(F64(i) * 0.4, F64(i) * 3.1 - 50.0)),
+    curve_of(i => F64(i.clamp(8, 24)) * -2.7),
+    curve_of(i => F64(i) * 1.3 + if i > 20 { 9.0 } else { 0.0 }),
+    curve_of(i => F64(5 * i) + if i == 21 { 1.5 } else { 0.25 }),
+    curve_of(i => F64(3 * i / 8)),
+    curve_of(_ => -0.5),
+  ]
+}
+
+fn curve_of(value: fn(Int) -> F64) -> Target { curve_target(List.filled_by(32, i => "{value(i)}")) }
+
+test "the search finds what fitting every split finds, wherever a curve bends" {
+  target = awkward_curves()[each(0..8)]
+  word_bits = each(1, 8)
+  expect finalists(target, 4, word_bits) == plain_finalists(target, 4, word_bits)
+}
+
+test "the size of a curve's correction table is known before it's filled in" {
+  target = awkward_curves()[each(0..8)]
+  samples = Samples(target)
+  for split in every_split(target, each(1, 2)) {
+    design = samples.fit(split) else continue
+    for index, group in split.groups {
+      expect samples.least_correction_size(group, split.guard_bits)
+        == design.corrections[index].size()
     }
   }
 }
