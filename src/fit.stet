@@ -7,9 +7,12 @@
 // An input's tail is the value of its ignored bits, which are the ones below the split's groups.
 import parallel
 import ./design { Design, Group, GuardBits, Split, Table, WordBits }
-import ./target { Reference, Target, has_no_gaps, is_within_one_unit }
+import ./target { Reference, Target, has_no_gaps, is_within_one_unit, max_input_bits }
 
-part proofs/fit
+part clashes, proofs/fit
+
+// `may_fit` looks at up to 2^this runs of inputs, unless one cell has more.
+const sampled_run_bits = 12
 
 // The function at every input, worked out once for all the splits.
 pub type Samples {
@@ -161,31 +164,53 @@ pub fn Samples.fit(self, split: Split) -> Design? {
 
 // Returns false if neither this split nor any that adds groups to it can fit. Further groups would
 // add the same amount to all of a cell's inputs that have the same tail, so one coarse entry has to
-// suit them all. This only tries a sample of the cells and tails.
-pub fn Samples.may_fit(self, split: Split) -> Bool {
+// suit them all. This only tries those of the latest clashes, and a sample of the other cells and
+// tails.
+pub fn Samples.may_fit(self, split: Split, clashes: Clashes) -> Bool {
   proved require split.is_valid()
   claim every rival: Design {
     if @is_rival(rival) and rival.split.starts_with(split) { result }
   }
 
   // The splits that get through multiply with each group, so a longer one is worth a longer look.
-  cell_count = 1 << min(2 * split.groups.size, split.coarse_bits)
-  tails = sample_tails(split)
+  // But where the cells are large, more than one would take longer than trying those splits.
+  affordable_bits = max(sampled_run_bits - (split.cell_bits() - split.ignored_bits()), 0)
+  cell_count = 1 << min(min(2 * split.groups.size, affordable_bits), split.coarse_bits)
   var sums = List<Int>()
-  for step in 0..cell_count {
-    cell = @cell_at(split, step)
-    @add_up_corrections(split, cell, edit sums)
-    for tail in tails {
-      prove every rival: Design {
-        if @is_rival(rival) and rival.split.starts_with(split) {
-          @suits(split, cell, tail, tail, @base_after(rival, split.groups.size, cell, tail))
-        }
-      } by {
-        base_suits_tail(self, rival, split, cell, tail)
-      }
+  last_tail = (1 << split.ignored_bits()) - 1
+  known = clashes.by_coarse_bits[split.coarse_bits]
+  for clash in known.first_items(min(cell_count, clashes_sampled)) {
+    its_tails = [clash.first & last_tail, clash.second & last_tail]
+    if not @may_fit_cell(split, clash.cell, its_tails, edit sums) { return false }
+  }
 
-      if @coarse_range(split, cell, sums, tail, tail) is none { return false }
+  tails = sample_tails(split)
+  for step in 0..cell_count {
+    if not @may_fit_cell(split, @cell_at(split, step), tails, edit sums) { return false }
+  }
+
+  true
+}
+
+fn Samples.may_fit_cell(self, split: Split, cell: Int, tails: [Int], edit sums: List<Int>) -> Bool {
+  proved require split.is_valid()
+  require 0 <= cell < 1 << split.coarse_bits
+  require every tail in tails { 0 <= tail < 1 << split.ignored_bits() }
+  claim every rival: Design {
+    if @is_rival(rival) and rival.split.starts_with(split) { result }
+  }
+
+  @add_up_corrections(split, cell, edit sums)
+  for tail in tails {
+    prove every rival: Design {
+      if @is_rival(rival) and rival.split.starts_with(split) {
+        @suits(split, cell, tail, tail, @base_after(rival, split.groups.size, cell, tail))
+      }
+    } by {
+      base_suits_tail(self, rival, split, cell, tail)
     }
+
+    if @coarse_range(split, cell, sums, tail, tail) is none { return false }
   }
 
   true
@@ -287,8 +312,8 @@ fn Samples.find_steepest_rows(self) -> Map<Group, Int> {
   rows
 }
 
-// Cells are tried from the end where the function bends most, since a split that's going to fail
-// usually fails there.
+// Cells are tried from the end where a formula bends most, since a split that's going to fail
+// usually fails there. For a curve, the clashes find such places.
 fn Samples.cell_at(self, split: Split, step: Int) -> Int {
   if @target.function.bends_most_at_end { (1 << split.coarse_bits) - 1 - step } else { step }
 }

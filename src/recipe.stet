@@ -38,8 +38,8 @@ pub fn Recipe.new(target: Target, design: Design) -> Recipe {
     not result.holds(result.y_bits - 1, result.output(input))
   }
 
-  var lowest_sum = design.sum(0), highest_sum = lowest_sum
-  for input in 1..target.input_count() {
+  var lowest_sum = Int.max_value(), highest_sum = Int.min_value()
+  for input in 0..target.input_count() {
     sum = design.sum(input)
     lowest_sum = min(lowest_sum, sum)
     highest_sum = max(highest_sum, sum)

@@ -4,7 +4,7 @@
 // split is dropped once it can't pass, or can't be smaller than the best so far.
 import parallel
 import ./design { Design, Group, Split, WordBits, max_guard_bits }
-import ./fit { Samples }
+import ./fit { Clashes, Samples }
 import ./target { Target }
 
 part proofs/search
@@ -42,7 +42,7 @@ pub fn finalists(target: Target, max_tables: TableCount, word_bits: WordBits = 1
     groups_take_bits(rival.split, rival.split.groups.size)
   }
 
-  var designs = List<Design>(), candidates = coarse_candidates(samples)
+  var designs = List<Design>(), candidates = coarse_candidates(samples), clashes = Clashes()
 
   // Each correction table takes at least one bit of the input.
   for group_count in 0..min(max_tables, target.input_bits + 1) {
@@ -62,7 +62,10 @@ pub fn finalists(target: Target, max_tables: TableCount, word_bits: WordBits = 1
     }
 
     budget = designs.last()?.size() else Int.max_value()
-    if group_count > 0 { candidates = with_another_group(samples, candidates, budget) }
+    if group_count > 0 {
+      candidates = with_another_group(samples, candidates, budget, clashes)
+    }
+
     prove are_splits(samples, candidates, group_count)
     prove every rival: Design {
       if samples.is_rival(rival)
@@ -72,7 +75,7 @@ pub fn finalists(target: Target, max_tables: TableCount, word_bits: WordBits = 1
       }
     }
 
-    if smallest(samples, candidates, budget) is some(design) { designs.push(design) }
+    if smallest(samples, candidates, budget, edit clashes) is some(design) { designs.push(design) }
   }
 
   designs
@@ -113,7 +116,12 @@ fn coarse_candidates(samples: Samples) -> List<Candidate> {
 
 // Returns the smallest of the candidates' designs, if it takes fewer bits than `budget`. Of several
 // with that size, it's the first.
-fn smallest(samples: Samples, candidates: [Candidate], budget: Int) -> Design? {
+fn smallest(
+  samples: Samples,
+  candidates: [Candidate],
+  budget: Int,
+  edit clashes: Clashes,
+) -> Design? {
   proved require every candidate in candidates { is_split(samples, candidate) }
   claim if result is some(design) {
     design.exact_size() < budget and any candidate in candidates { design.split == candidate.split }
@@ -132,15 +140,26 @@ fn smallest(samples: Samples, candidates: [Candidate], budget: Int) -> Design? {
   var best: Design? = none
   for candidate in candidates {
     to_beat = best?.size() else budget
-    if candidate.least_size >= to_beat { continue }
-    if samples.fit(candidate.split) is some(design) and design.size() < to_beat { best = design }
+    if candidate.least_size >= to_beat or samples.rules_out(candidate.split, edit clashes) {
+      continue
+    }
+
+    match samples.fit(candidate.split) {
+      some(design) => if design.size() < to_beat { best = design }
+      none => samples.learn_from(candidate.split, edit clashes)
+    }
   }
 
   best
 }
 
 // Returns the candidates that have one more group than these, in the same order.
-fn with_another_group(samples: Samples, candidates: [Candidate], budget: Int) -> List<Candidate> {
+fn with_another_group(
+  samples: Samples,
+  candidates: [Candidate],
+  budget: Int,
+  clashes: Clashes,
+) -> List<Candidate> {
   proved require every candidate in candidates { is_split(samples, candidate) }
   claim every longer in result {
     is_split(samples, longer) and any candidate in candidates {
@@ -154,13 +173,18 @@ fn with_another_group(samples: Samples, candidates: [Candidate], budget: Int) ->
     }
   }
 
-  lists = parallel.map(candidates, candidate => extensions(samples, candidate, budget))
+  lists = parallel.map(candidates, candidate => extensions(samples, candidate, budget, clashes))
   lists.flat_map(list => list)
 }
 
 // Returns each way to add a group to the candidate. It only leaves out those that can't lead to a
 // design that passes and is under the budget, so the search finds just what trying them all would.
-fn extensions(samples: Samples, candidate: Candidate, budget: Int) -> List<Candidate> {
+fn extensions(
+  samples: Samples,
+  candidate: Candidate,
+  budget: Int,
+  clashes: Clashes,
+) -> List<Candidate> {
   proved require is_split(samples, candidate)
   claim are_splits(samples, result, candidate.split.groups.size + 1)
   claim every rival: Design {
@@ -207,5 +231,5 @@ fn extensions(samples: Samples, candidate: Candidate, budget: Int) -> List<Candi
     }
   }
 
-  if longer.is_empty() or samples.may_fit(split) { longer } else { [] }
+  if longer.is_empty() or samples.may_fit(split, clashes) { longer } else { [] }
 }

@@ -94,9 +94,25 @@ test "with whole words, each width is rounded up before the splits are compared"
 // A comparison with the plain search only notices a bad shortcut if it loses a winner.
 test "no shortcut rules out a split that fits, or overstates its size" {
   target = Target { function: each(formulas), input_bits: 6, output_bits: each(2, 6, 9) }
+  expect_sound_shortcuts(target, each(0..3))
+}
+
+test "nor does one for a curve" {
+  expect_sound_shortcuts(awkward_curves()[each(0..8)], each(0..3))
+}
+
+fn expect_sound_shortcuts(target: Target, group_count: Int) {
   samples = Samples(target)
-  for split in every_split(target, each(0..3)) {
-    design = samples.fit(split) else continue
+  var clashes = Clashes()
+  for split in every_split(target, group_count) {
+    design = samples.fit(split) else {
+      // What's learned from a split has to be enough to rule it out.
+      samples.learn_from(split, edit clashes)
+      expect samples.rules_out(split, edit clashes)
+      continue
+    }
+
+    expect not samples.rules_out(split, edit clashes)
     expect samples.least_coarse_size(split) <= design.coarse.size()
     for index, group in split.groups {
       expect samples.least_correction_size(group, split.guard_bits)
@@ -104,7 +120,7 @@ test "no shortcut rules out a split that fits, or overstates its size" {
     }
 
     for count in 0..=split.groups.size {
-      expect samples.may_fit(Split { ..split, groups: split.groups[..count] })
+      expect samples.may_fit(Split { ..split, groups: split.groups[..count] }, clashes)
     }
   }
 }

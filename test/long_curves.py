@@ -1,0 +1,24 @@
+#!/usr/bin/env python3
+"""With the default tables, 2^20 values have to take under a minute, wherever the curve bends."""
+import math
+import os
+import subprocess
+
+COUNT = 1 << 20
+
+# Each has its output bits, its value at x, and the size of its smallest design.
+CURVES = {
+    "a bend in the middle": (20, lambda x: math.atan(8 * (x - 0.5)) / 4, 151552),
+    "flat ends": (20, lambda x: 1 / (1 + math.exp(-40 * (x - 0.47))), 540672),
+    "a corner": (16, lambda x: max(0.2 * x, 0.2 * 0.613 + 2 * (x - 0.613)), 589824),
+    "two corners": (12, lambda x: min(max(x, 0.3), 0.7), 13312),
+    "a steep end": (12, lambda x: -math.asin(x), 2916352),
+    "a jump": (32, lambda x: x / 2 + 0.25 * (x > 0.7001), 32505856),
+    "one stray value": (20, lambda x: 10 * x + 5 / COUNT * (x * COUNT == 700001), 14155776),
+}
+
+for name, (output_bits, value, size) in CURVES.items():
+    values = "".join(f"{value(i / COUNT):.9f}\n" for i in range(COUNT))
+    command = [os.environ["PROGRAM"], "curve", "20", str(output_bits)]
+    listing = subprocess.check_output(command, input=values, text=True, timeout=60)
+    assert listing.endswith(f"\ntotal size={size}\n"), (name, listing[-30:])
