@@ -13,10 +13,33 @@ pub type Curve {
   pub readonly is_signed: Bool,
   pub readonly limit_bits: Int where 0 <= it <= max_value_bits,  // The limit is 2^this.
 }
+  claim @is_signed == any value in @values { value.floor < 0 }
+  claim are_within(@values, @limit_bits)
+  claim every bits in 0..@limit_bits { not are_within(@values, bits) }
+
+// Says that each value is below 2^bits, and none is below its negative. A value and its floor are
+// on the same side of any whole number.
+pub spec fn are_within(values: [Value], bits: Int) -> Bool {
+  bits >= 0 and every value in values { -(1 << bits) <= value.floor < 1 << bits }
+}
+
+// Says that y fits in any number of bits that all the values do, with a sign or without. It takes
+// nothing from the limit that was worked out.
+pub spec fn needs_no_more_bits(curve: Curve, y: Int) -> Bool {
+  (y >= 0 or any value in curve.values { value.floor < 0 }) and every bits in 0..=63 {
+    if are_within(curve.values, bits) { -(1 << bits) <= y < 1 << bits }
+  }
+}
 
 fn Curve.new(take values: List<Value>, is_falling: Bool) -> Curve {
   var limit_bits = 0
-  for value in values { limit_bits = max(limit_bits, magnitude_bits(value.floor)) }
+  for at, value in values {
+    invariant 0 <= limit_bits <= 63 and are_within(values[..at], limit_bits)
+    invariant every bits in 0..limit_bits { not are_within(values, bits) }
+
+    limit_bits = max(limit_bits, magnitude_bits(value.floor))
+  }
+
   Curve { is_signed: values.any(value => value.floor < 0), values, is_falling, limit_bits }
 }
 
@@ -24,6 +47,9 @@ pub fn Curve.empty() -> Curve { Curve([], false) }
 
 // Returns the fewest bits for which -2^bits <= number < 2^bits.
 pub fn magnitude_bits(number: Int) -> Int {
+  claim 0 <= result <= 63
+  claim every bits in 0..=63 { (result <= bits) == (-(1 << bits) <= number < 1 << bits) }
+
   (if number < 0 { ~number } else { number }).bit_width()
 }
 

@@ -28,7 +28,7 @@ pub type Samples {
 data Range { low: Int, high: Int }
 
 pub fn Samples.new(target: Target, word_bits: WordBits = 1) -> Samples {
-  claim result.target == target and result.word_bits == word_bits
+  claim identical(result.target, target) and result.word_bits == word_bits
   claim every design: Design {
     if result.is_tried(design) and design.is_right_for(target) { result.is_rival(design) }
   }

@@ -2,7 +2,7 @@ import cli
 import io
 import ./check
 import ./comparison
-import ./curve { Curve }
+import ./curve { Curve, needs_no_more_bits }
 import ./design { Design, WordBits }
 import ./fit { Samples }
 import ./listing
@@ -67,6 +67,13 @@ fn report(target: Target, options: Options) -> Text {
     }
   }
 
+  // A curve's outputs need no more bits than its values, and have a sign only if those do.
+  claim if not options.outputs and target.function is :curve {
+    every input in 0..1 << target.input_bits {
+      needs_no_more_bits(target.curve, listing.read(result).1.output(input))
+    }
+  }
+
   // The printed widths hold every finished sum, and every output.
   claim if not options.outputs {
     every input in 0..1 << target.input_bits { listing.read(result).1.is_wide_enough(input) }
@@ -78,9 +85,10 @@ fn report(target: Target, options: Options) -> Text {
   // With --outputs, the lines have the outputs that passed the check, which are below the limit.
   claim if options.outputs {
     any check.checked_listing(checked, _) returned outputs {
-      identical(checked, target)
-        and result == output_lines(outputs)
-        and every output in outputs { is_below_limit(target, output) }
+      identical(checked, target) and result == output_lines(outputs) and every output in outputs {
+        is_below_limit(target, output)
+          and if target.function is :curve { needs_no_more_bits(target.curve, output) }
+      }
     }
   }
 
@@ -123,7 +131,14 @@ fn main() -> u8 {
       and target.function == options.function
       and target.input_bits == options.input_bits
       and target.output_bits == options.output_bits
+      and if options.function is :curve {
+        any read_curve(_) returned given { identical(given, target.curve) }
+      }
   }
+
+  // The other functions read nothing.
+  claim before read_curve(options) { options.function is :curve }
+  claim never uses Stdin except [read_curve]
 
   // Apart from --help, a run that ends well has printed that report, and nothing else.
   claim if result == 0 and cli.read<Options> never failed {

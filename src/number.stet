@@ -10,7 +10,8 @@ pub type Number { numerator: Integer, denominator: Integer }
 
 // A number in output units, rounded down and up, and as a float. The float may guide a search, but
 // never judges an output.
-pub data Value { floor: Int, ceiling: Int, estimate: F64 }
+pub type Value { pub readonly floor: Int, pub readonly ceiling: Int, pub readonly estimate: F64 }
+  claim @floor <= @ceiling <= @floor + 1
 
 // Reads an optional sign, digits with an optional point, and an optional exponent.
 pub fn Number.parse(text: Str) -> Number? {
@@ -54,14 +55,40 @@ pub fn Number.compare(self, other: Number) -> Int {
   @numerator.mul(other.denominator).compare(other.numerator.mul(@denominator))
 }
 
+// Says that y - 1 < number * 2^bits < y + 1.
+spec fn Number.is_within_one_unit(self, bits: Size, y: Int) -> Bool {
+  d = @denominator.value()
+  (y - 1) * d < @numerator.value() * (1 << bits) < (y + 1) * d
+}
+
 // Returns the number in units of 2^-bits, or none if that's beyond an Int.
 pub fn Number.in_units(self, bits: Size) -> Value? {
-  scaled = @numerator.shl(bits)
+  // The outputs that a value allows are just those that are less than one unit from the number.
+  claim if result is some(value) {
+    every y: Int {
+      (value.floor <= y <= value.ceiling) == @is_within_one_unit(bits, y)
+    }
+  }
+
+  scaled = @numerator.mul_int(1 << bits)
   division = scaled.div_rem_floor(@denominator) else panic("the denominator is positive")
   floor = try division.quotient.to_int()
+  spec remainder = division.remainder.value()
+  prove every y: Int {
+    @is_within_one_unit(bits, y) == (y == floor or (y == floor + 1 and remainder > 0))
+  } by {
+    only_neighbors_are_near(scaled.value(), @denominator.value(), floor, remainder, y)
+  }
+
   Value {
     floor,
     ceiling: if division.remainder.is_zero() { floor } else { try floor.checked_add(1) },
     estimate: scaled.divide_to_float(@denominator) else panic("it's within an Int's range"),
   }
+}
+
+// The only whole numbers that are less than 1 from n / d are those that it rounds down and up to.
+proof fn only_neighbors_are_near(n: Int, d: Int, quotient: Int, remainder: Int, y: Int) {
+  require n == quotient * d + remainder, 0 <= remainder < d
+  claim ((y - 1) * d < n < (y + 1) * d) == (y == quotient or (y == quotient + 1 and remainder > 0))
 }

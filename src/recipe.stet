@@ -40,6 +40,15 @@ pub fn Recipe.new(target: Target, design: Design) -> Recipe {
 
   var lowest_sum = Int.max_value(), highest_sum = Int.min_value()
   for input in 0..target.input_count() {
+    invariant if input > 0 {
+      (any at in 0..input { design.exact_sum(at) == lowest_sum })
+        and any at in 0..input { design.exact_sum(at) == highest_sum }
+    }
+
+    invariant if input == 0 {
+      lowest_sum == Int.max_value() and highest_sum == Int.min_value()
+    }
+
     sum = design.sum(input)
     lowest_sum = min(lowest_sum, sum)
     highest_sum = max(highest_sum, sum)
