@@ -1,5 +1,5 @@
 import ./check
-import ./helpers { Formula, formulas }
+import ./helpers { Formula, curve_target, formulas }
 import ./recipe { Recipe }
 
 type Few = Int where 0 <= it <= 7
@@ -60,18 +60,45 @@ test "a split fits exactly when some coarse table passes the check" (
 ) {
   target = Target { function, input_bits: 8, output_bits: 3 + extra_output_bits }
   samples = Samples(target)
-  split = split_from(coarse_bits, guard_bits, cuts)
+  if exact_fit(samples, split_from(coarse_bits, guard_bits, cuts)) is some(design) {
+    // The claims about rivals would say nothing if a real design didn't count as one.
+    claim samples.is_rival(design)
+  }
+}
+
+test "the same goes for a curve that crosses zero, and has a corner" (
+  corner: u8,
+  slopes: (u8, u8),
+  is_falling: Bool,
+  coarse_bits: Few,
+  guard_bits: GuardBits,
+  cuts: List<Cut>,
+) {
+  values = List.filled_by(256, input => {
+    run = input - Int(corner)
+    "{run * Int(if run < 0 { slopes.0 } else { slopes.1 })}e-2"
+  })
+
+  target = curve_target(if is_falling { values.reversed() } else { values })
+  samples = Samples(target)
+  if exact_fit(samples, split_from(coarse_bits, guard_bits, cuts)) is some(design) {
+    // The claims about rivals would say nothing if a real design didn't count as one.
+    claim samples.is_rival(design)
+  }
+}
+
+fn exact_fit(samples: Samples, split: Split) -> Design? {
+  target = samples.target
   fitted = samples.fit(split)
   expect (fitted is not none) == has_coarse_table(samples, split)
   if fitted is some(design) {
     _ = check.checked_outputs(target, Recipe(target, design))
-
-    // The claims about rivals would say nothing if a real design didn't count as one.
-    claim samples.is_rival(design)
     for part in [design.coarse] + design.corrections {
       expect part.entries.all(entry => 0 <= entry < 1 << part.width)
     }
   }
+
+  fitted
 }
 
 test "a bipartite reciprocal fits, but not with one row of corrections" {
