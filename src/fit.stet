@@ -178,10 +178,10 @@ pub fn Samples.may_fit(self, split: Split, clashes: Clashes) -> Bool {
   cell_count = 1 << min(min(2 * split.groups.size, affordable_bits), split.coarse_bits)
   var sums = List<Int>()
   last_tail = (1 << split.ignored_bits()) - 1
-  known = clashes.by_coarse_bits[split.coarse_bits]
+  known = clashes.by_coarse_bits[split.coarse_bits].filter(clash => clash.is_in_one_cell())
   for clash in known.first_items(min(cell_count, clashes_sampled)) {
-    its_tails = [clash.first & last_tail, clash.second & last_tail]
-    if not @may_fit_cell(split, clash.cell, its_tails, edit sums) { return false }
+    its_tails = [clash.first.position & last_tail, clash.second.position & last_tail]
+    if not @may_fit_cell(split, clash.first.cell, its_tails, edit sums) { return false }
   }
 
   tails = sample_tails(split)

@@ -140,13 +140,12 @@ fn smallest(
   var best: Design? = none
   for candidate in candidates {
     to_beat = best?.size() else budget
-    if candidate.least_size >= to_beat or samples.rules_out(candidate.split, edit clashes) {
-      continue
-    }
-
-    match samples.fit(candidate.split) {
-      some(design) => if design.size() < to_beat { best = design }
-      none => samples.learn_from(candidate.split, edit clashes)
+    if candidate.least_size >= to_beat { continue }
+    if samples.rules_out(candidate.split, to_beat, edit clashes) { continue }
+    if samples.fit(candidate.split) is some(design) and design.size() < to_beat {
+      best = design
+    } else {
+      samples.learn_from(candidate.split, edit clashes)
     }
   }
 

@@ -98,7 +98,7 @@ test "no shortcut rules out a split that fits, or overstates its size" {
 }
 
 test "nor does one for a curve" {
-  expect_sound_shortcuts(awkward_curves()[each(0..8)], each(0..3))
+  expect_sound_shortcuts(awkward_curves()[each(0..9)], each(0..3))
 }
 
 fn expect_sound_shortcuts(target: Target, group_count: Int) {
@@ -108,11 +108,14 @@ fn expect_sound_shortcuts(target: Target, group_count: Int) {
     design = samples.fit(split) else {
       // What's learned from a split has to be enough to rule it out.
       samples.learn_from(split, edit clashes)
-      expect samples.rules_out(split, edit clashes)
+      expect samples.rules_out(split, Int.max_value(), edit clashes)
       continue
     }
 
-    expect not samples.rules_out(split, edit clashes)
+    // And if it fits, to give its exact size.
+    samples.learn_from(split, edit clashes)
+    expect samples.rules_out(split, design.size(), edit clashes)
+    expect not samples.rules_out(split, design.size() + 1, edit clashes)
     expect samples.least_coarse_size(split) <= design.coarse.size()
     for index, group in split.groups {
       expect samples.least_correction_size(group, split.guard_bits)
@@ -135,6 +138,7 @@ fn awkward_curves() -> List<Target> {
     curve_of(i => F64(i) * 1.3 + if i > 20 { 9.0 } else { 0.0 }),
     curve_of(i => F64(5 * i) + if i == 21 { 1.5 } else { 0.25 }),
     curve_of(i => F64(3 * i / 8)),
+    curve_of(i => if i < 11 { 0.0 } else { 1.0 }),
     curve_of(_ => -0.5),
   ]
 }
@@ -142,13 +146,13 @@ fn awkward_curves() -> List<Target> {
 fn curve_of(value: fn(Int) -> F64) -> Target { curve_target(List.filled_by(32, i => "{value(i)}")) }
 
 test "the search finds what fitting every split finds, wherever a curve bends" {
-  target = awkward_curves()[each(0..8)]
+  target = awkward_curves()[each(0..9)]
   word_bits = each(1, 8)
   expect finalists(target, 4, word_bits) == plain_finalists(target, 4, word_bits)
 }
 
 test "the size of a curve's correction table is known before it's filled in" {
-  target = awkward_curves()[each(0..8)]
+  target = awkward_curves()[each(0..9)]
   samples = Samples(target)
   for split in every_split(target, each(1, 2)) {
     design = samples.fit(split) else continue

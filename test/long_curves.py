@@ -14,6 +14,7 @@ CURVES = {
     "two corners": (12, lambda x: min(max(x, 0.3), 0.7), 13312),
     "a steep end": (12, lambda x: -math.asin(x), 2916352),
     "a jump": (32, lambda x: x / 2 + 0.25 * (x > 0.7001), 32505856),
+    "a step of one unit": (0, lambda x: x * COUNT >= 388811, 245762),
     "one stray value": (20, lambda x: 10 * x + 5 / COUNT * (x * COUNT == 700001), 14155776),
 }
 
