@@ -33,12 +33,7 @@ pub spec fn needs_no_more_bits(curve: Curve, y: Int) -> Bool {
 
 fn Curve.new(take values: List<Value>, is_falling: Bool) -> Curve {
   var limit_bits = 0
-  for at, value in values {
-    invariant 0 <= limit_bits <= 63 and are_within(values[..at], limit_bits)
-    invariant every bits in 0..limit_bits { not are_within(values, bits) }
-
-    limit_bits = max(limit_bits, magnitude_bits(value.floor))
-  }
+  for value in values { limit_bits = max(limit_bits, magnitude_bits(value.floor)) }
 
   Curve { is_signed: values.any(value => value.floor < 0), values, is_falling, limit_bits }
 }

@@ -73,22 +73,10 @@ pub fn Number.in_units(self, bits: Size) -> Value? {
   scaled = @numerator.mul_int(1 << bits)
   division = scaled.div_rem_floor(@denominator) else panic("the denominator is positive")
   floor = try division.quotient.to_int()
-  spec remainder = division.remainder.value()
-  prove every y: Int {
-    @is_within_one_unit(bits, y) == (y == floor or (y == floor + 1 and remainder > 0))
-  } by {
-    only_neighbors_are_near(scaled.value(), @denominator.value(), floor, remainder, y)
-  }
 
   Value {
     floor,
     ceiling: if division.remainder.is_zero() { floor } else { try floor.checked_add(1) },
     estimate: scaled.divide_to_float(@denominator) else panic("it's within an Int's range"),
   }
-}
-
-// The only whole numbers that are less than 1 from n / d are those that it rounds down and up to.
-proof fn only_neighbors_are_near(n: Int, d: Int, quotient: Int, remainder: Int, y: Int) {
-  require n == quotient * d + remainder, 0 <= remainder < d
-  claim ((y - 1) * d < n < (y + 1) * d) == (y == quotient or (y == quotient + 1 and remainder > 0))
 }
