@@ -34,51 +34,98 @@ The saving grows with the widths. Against the best single table, `recip 16 16` t
 |-|-|-|
 | `recip`, `sqrt`, `rsqrt`, `cbrt`, `log2` | 1/x, √x, 1/√x, ∛x, log₂ x | x = 1 + i / 2^INPUT_BITS |
 | `exp2`, `sin` | 2^x, sin(xπ/2) | x = i / 2^INPUT_BITS |
+| `curve` | [your own](#a-curve-of-your-own), from standard input | the value's position, from 0 |
 
-INPUT_BITS is from 1 to 20, and OUTPUT_BITS from 1 to 32. The output counts units of 2^-OUTPUT_BITS.
+INPUT_BITS is from 1 to 20, and OUTPUT_BITS from 1 to 32, or from 0 for a curve. The output counts units of 2^-OUTPUT_BITS.
 
 - `--tables N` is the most tables to use, counting the coarse one. The default is 4.
 - `--word BITS` rounds each entry's width up to a multiple of BITS before the splits are compared. Use 8 if you'll store entries in whole bytes. The default counts packed bits.
 - `--outputs` prints each input and its checked output in place of the tables, to test your controller's code against.
 
-It exits with 2 for a wrong command line, and 1 if the tables or outputs can't be written, or 141 if that's because a pipe was closed.
+It exits with 2 for a wrong command line or curve, and 1 if the tables or outputs can't be written, or 141 if that's because a pipe was closed.
 
-At 20 input bits, a run takes about 100 MB. On four cores, it takes up to a second with four tables, and up to about half a minute however many you allow.
+At 20 input bits, a run takes about 100 MB. On four cores, it takes up to a second with four tables, and up to about half a minute however many you allow. Curves can take more, as below.
+
+## A curve of your own
+`curve` reads the true value at each input from standard input, one to a line, from input 0 up. There have to be exactly 2^INPUT_BITS of them. Here's a temperature sensor with 16 readings, in whole degrees:
+
+    printf '%s\n' '# degrees Celsius' 52.0 46.5 41.7 37.3 33.2 29.3 25.6 21.9 \
+      18.3 14.8 11.1 7.4 3.4 -0.8 -5.5 -10.8 > sensor.txt
+    tmp/smalltables curve 4 0 < sensor.txt
+
+That prints:
+
+    # tables      bits  saving  split of the input, from its top bit
+    #      1        96    1.0x  4 coarse
+    #      2        48    2.0x  2 coarse + 2 in 4 rows
+
+    # y / 2^0 is the curve's value at input i. Sizes are in bits.
+    ...
+    # sum and y are signed, with sum_bits and y_bits bits. sum may wrap along the way, and >> rounds down.
+
+    function=curve input_bits=4 output_bits=0
+    guard_bits=0 offset=-4 corrections=subtracted
+    sum_bits=7 y_bits=7 cap=none signed=yes
+
+    coarse index_bits=2 entries=4 width=6 size=24
+      48, 31, 16,  0,
+
+    correction row_bits=2 group_bits=2 shift=0 entries=8 width=3 size=24
+      2, 7, 1, 5, 1, 5, 2, 7,
+
+    total size=48
+
+- A value has an optional sign, digits with an optional point, and an optional exponent of up to three digits, in at most 100 characters: `-40`, `+.5`, `7.`, `5.07e-06` or `1E3`. In output units, it has to be less than 2^40 from zero.
+- It means exactly what's written, so `0.99999999999999999999` is below 1.
+- The values may rise or fall, but not both, however slightly. Equal neighbors are fine.
+- Spaces, tabs and carriage returns around a line are ignored. Blank lines, and lines that begin with `#`, are skipped.
+
+Anything else is refused, with a message that names the first line at fault, or says how many values were found and needed.
+
+**A corner or a very steep end leaves little to save,** since the whole curve gets the split that its hardest part needs. At 20 bits in and out, a smooth S-curve takes 171 times less memory than one table. Two straight lines that meet in a corner take only 5 times less, and √x from 0 only 1.4 times. **Don't round the values first,** either. A value that's a whole number of units has to come out exactly, which leaves the tables less room.
+
+With the default tables, 2^20 values usually take a few seconds and up to 300 MB. The worst that we've found is a straight line with a ripple that repeats every few inputs, at 20 seconds and 3 GB. Each further table can multiply both, most of all for a curve that's nearly straight, so raise `--tables` one at a time.
 
 ## On the controller
 The listing gives the widths that you need. For `sin 8 8` it says `sum_bits=10 y_bits=8 cap=255`.
-- `sum_bits` is the fewest bits that hold every input's finished sum, before the guard bits are dropped. The recipe's `sum` needs that many, however narrow the entries are, so widen an entry before you take `~` of it. The sum may be unsigned, and wrap along the way.
+- `sum_bits` is the fewest bits that hold every input's finished sum, before the guard bits are dropped. The recipe's `sum` needs that many, however narrow the entries are, so widen an entry before you take `~` of it. The sum may wrap along the way.
 - `y_bits` is the fewest bits that hold every output, after the cap. It can be more than OUTPUT_BITS, as `recip 6 6` gives 64 at input 0.
-- No output of `sin` or `log2` reaches 2^OUTPUT_BITS, and none of `exp2` reaches twice that. If the tables would reach that limit at some input, `cap` is the limit less one, and the recipe ends with one comparison. Otherwise it's `none`, as it always is for the other four functions.
+- Both may be unsigned, unless the line ends with `signed=yes`, as it does for a curve that has any value below zero. Then both widths are in two's complement, and `>>` has to round down. The offset may be negative, but entries never are, so don't extend an entry's sign.
+- No output of `sin` or `log2` reaches 2^OUTPUT_BITS, and none of `exp2` reaches twice that. A curve's limit is the least of 1, 2, 4, 8, … units such that every value is below it, and none is below its negative. The same then goes for its outputs, so a curve from 0 to 255.4 units never gives 256, and one from -128 to 127.5 fits in a signed byte.
+- If the tables would reach the limit at some input, `cap` is the limit less one, and the recipe ends with one comparison. Otherwise it's `none`, as it always is for `recip`, `sqrt`, `rsqrt` and `cbrt`.
 - **Apply the cap before you narrow the result to `y_bits`.** Until then, `sin 8 8` can have 256, which is 0 in a byte.
 - **Outputs may step backward by one unit,** since each can be rounded either way and the least memory comes first. `sqrt 8 8` gives 314 at input 127 and 313 at 128. That could upset a control loop, or a search over the outputs.
 
 ## What's tried
-The input's top bits index the coarse table. The rest are cut into groups, each with a correction table, and the lowest may be ignored. A correction table has a row for each value of some of the top bits, and stores only half of each row, as the other half mirrors it. The search covers every such split, with 0 to 7 guard bits. Corrections come from the function's slope, and coarse entries are then solved for exactly.
+The input's top bits index the coarse table. The rest are cut into groups, each with a correction table, and the lowest may be ignored. A correction table has a row for each value of some of the top bits, and stores only half of each row, as the other half mirrors it. The search covers every such split, with 0 to 7 guard bits. Corrections come from the function's slope, which for a curve is taken from its values, and coarse entries are then solved for exactly.
 
 ## What's proved and what's tested
 **Checked on every run.** Before anything is printed, the listing is read back from its text. Its sizes are checked against its entries, and its output at every input against an exact integer reference, both before and after the cap. Each output has to be below any limit, and each sum and output has to fit in its printed width. If any of that failed, the program would panic and print no tables.
 
 **Proved,** for runs that end without a panic.
-- That check can't be skipped or fooled. If a listing is made, its tables, as the program reads and adds them, are less than one unit from the true value at every input, both before and after the cap. For `log2`, `exp2` and `sin`, the proof takes it as given that their 61-bit series are off by less than 20 in the last place, and are exact at the first input.
+- That check can't be skipped or fooled. If a listing is made, its tables, as the program reads and adds them, are less than one unit from the true value at every input, both before and after the cap. For `log2`, `exp2` and `sin`, the proof takes it as given that their 61-bit series are off by less than 20 in the last place, and are exact at the first input. For a curve, it goes by the outputs that each value was found to allow when it was read.
+- Once a curve's value has been read as an exact fraction, the outputs that it allows are just those that are less than one unit from it.
 - The checked outputs are the ones that those tables and their cap give, and the check finds fault only with an output that's wrong or a width that's too narrow.
-- No output of `sin`, `log2` or `exp2` reaches its limit. Every finished sum fits in `sum_bits` unsigned bits, and every output in `y_bits`. These are by way of the check.
+- No output of `sin`, `log2`, `exp2` or a curve reaches its limit. Every finished sum fits in `sum_bits` bits, and every output in `y_bits`, signed or not as the listing says. These are by way of the check.
+- A curve's outputs need no more bits than its values, and none is negative unless a value is. This too is by way of the check. Its limit is the least that will do, and the winner is signed just when a value is below zero.
 - The winner gets a cap just when it would reach the limit, and the cap is the limit less one. Neither of its two widths has a bit to spare.
 - Each of those tables has as many entries as its split calls for, and each entry fits in its width. This too is by way of the check.
 - The winner is the smallest, at every width and for every `--tables` and `--word`. Take any split of the kind above, with the corrections that the slope gives it and any coarse table at all. If that keeps to your `--tables` and `--word`, and is right on every input with no cap, it's no smaller than the winner. Other corrections might do better, and the proof says nothing of them.
-- Apart from `--help`, a run that exits with 0 has printed all of that listing and nothing else, for the function and widths that it read from the command line. With `--outputs`, it has printed each input and its checked output, in order.
+- Apart from `--help`, a run that exits with 0 has printed all of that listing and nothing else, for the function and widths that it read from the command line, and any curve that it read. With `--outputs`, it has printed each input and its checked output, in order.
+- Only `curve` reads standard input.
 
-The claims that say so are on `report` and `main` in src/main.stet, and in src/check.stet and src/recipe.stet.
+The claims that say so are on `report` and `main` in src/main.stet, and in src/check.stet, src/recipe.stet, src/curve.stet and src/number.stet.
 
 **Only tested.**
 - That the series are that close. Each is compared, at all 2^20 inputs, with a 128-bit value that's worked out another way.
+- Reading a curve: which lines are refused, what fraction a value's text stands for, that each value goes to its own input, and whether the curve falls. test/reproduce.py compares the outputs of over 200 curves with its own exact reading of their values.
 - That the listing's words are true. test/reproduce.py runs the printed recipe itself, with its English phrases put into Python. It compares the results with `--outputs`, and with its own values of the printed formula.
 - That a sum which wraps along the way gives the same outputs. test/reproduce.py also runs the recipe with a sum of just `sum_bits` bits, and a result of `y_bits`.
 - Writing the winner as text, and reading it back. The proofs that it's the smallest, and has no needless cap or bits, stop at the design that's written, and the others start from the one that's read. The comparison above the listing is only tested too.
 - That the widths of the winner's entries are whole words, as `--word` asks.
 - That a run with `--outputs` picks the same design as a run without it.
 - That the slope gives good corrections. test/smallest.sh compares the sizes with recorded ones, at up to 20 input bits.
-- Which of several designs with the same size wins. The search is compared with one that fits every split, at up to 10 input bits with two tables, and 5 with four.
-- That a design is always found, and passes the check. The tests ask for every function and pair of widths up to 8 input bits, and some wider ones. slow/every_width.sh asks for them all.
-- How long a run takes. test/many_tables.sh allows every number of tables in one hard case, and slow/all_tables.sh in many.
+- Which of several designs with the same size wins. The search is compared with one that fits every split, at up to 10 input bits with two tables, and 5 with four, and on nine curves with 5.
+- That a design is always found, and passes the check. The tests ask for every function and pair of widths up to 8 input bits, and some wider ones. slow/every_width.sh asks for them all. For curves, there are the ones in test/reproduce.py.
+- How long a run takes. test/many_tables.sh allows every number of tables in one hard case, and slow/all_tables.sh in many. test/long_curves.py gives a minute each to eight awkward curves of 2^20 values.
 - Reading the command line, and the exit codes.

@@ -603,3 +603,24 @@ test "a curve gets a design even if whole words make an entry wider than 64 bits
     expect result.exit_code == 0 and result.stdout.contains(" width=66 ")
   })
 }
+
+test "prints README.md's curve" with scenarios {
+  with_tool(() => {
+    values = "52.0 46.5 41.7 37.3 33.2 29.3 25.6 21.9 18.3 14.8 11.1 7.4 3.4 -0.8 -5.5 -10.8"
+    expect run_command("curve 4 0", "# degrees Celsius\n" + one_to_a_line(values)).stdout
+      .ends_with("""
+        function=curve input_bits=4 output_bits=0
+        guard_bits=0 offset=-4 corrections=subtracted
+        sum_bits=7 y_bits=7 cap=none signed=yes
+
+        coarse index_bits=2 entries=4 width=6 size=24
+          48, 31, 16,  0,
+
+        correction row_bits=2 group_bits=2 shift=0 entries=8 width=3 size=24
+          2, 7, 1, 5, 1, 5, 2, 7,
+
+        total size=48
+
+        """)
+  })
+}
