@@ -1,16 +1,18 @@
 # Notes
 
 ## Open questions about the spec
-None.
+- The ticket for `--max` doesn't say which Y "can't be used". I take it to include a Y that's a unit or more below some true value, since a cap there would break rule 1. So `--max` can't cut the top off a curve. Is that wanted? Until then, cut the values off and give them to `curve`.
 
 ## Rules that must always hold
 1. Every output of a design that I'm given is less than one unit from the true value, on every input. So a true value that's a whole number of units comes out exactly. A curve's true values are exactly what's written.
 2. The printed listing alone gives exactly the outputs that were checked, also when the sum has just `sum_bits` bits and wraps, and the result is kept in `y_bits` bits. Both are in two's complement if the listing says `signed=yes`, and otherwise unsigned.
 3. No design that was tried, and passes, is smaller than the one that I'm given.
 4. The printed sizes are true: each table has that many entries, and each entry fits in its width. No entry is negative.
-5. I get a design for every function and pair of widths in range, and for every curve that's accepted. An input of over twenty bits is refused.
+5. I get a design for every function and pair of widths in range, and for every curve that's accepted, with any `--max` that rule 1 allows. An input of over twenty bits is refused.
 6. No output of `sin` or `log2` reaches 2^OUTPUT_BITS, and none of `exp2` reaches twice that. That number is the function's limit, and `recip`, `sqrt`, `rsqrt` and `cbrt` have none.
 7. A curve's outputs need no more bits than its values: each is below the curve's limit, and none is below its negative. The limit is the least of 1, 2, 4, 8, … output units for which that's true of the values.
+8. No output is above the Y that I gave with `--max`. A Y that's a unit or more below any true value is refused, as rule 1 couldn't hold too.
+9. `--max` costs no table memory. It changes only `cap`, `y_bits` and the outputs that would be above Y, so it changes nothing if there are none.
 
 ## Other rules
 - Outputs may step backward by one unit, since the least memory comes first.
@@ -19,6 +21,8 @@ None.
 - OUTPUT_BITS goes up to 32. It may be 0 only for a curve.
 - The default is at most four tables.
 - A design passes only if it's within one unit before any cap, so the cap plays no part in the search.
+- Y is written as digits with an optional sign, so `999.0` and `1e3` are refused. If `--max` is given twice, the last one counts, as for the other options.
+- A curve's faults are reported before a Y that's too low for it.
 - A size counts only the tables' entries, and not the offset or the code that adds them. An entry takes at least one bit.
 - Of designs with the same size, the winner has the fewest tables, then the fewest coarse bits, and then the fewest guard bits.
 - The comparison leaves out a number of tables that saves nothing over fewer.
