@@ -1,9 +1,10 @@
 // The last word on a design. It shares nothing with the search but the references.
 import ./listing { Heading }
 import ./recipe { Recipe, Width }
-import ./target { Target, has_no_gaps, is_below_limit, is_within_one_unit }
+import ./target { Target, has_no_gaps, is_below_limit, is_within_max, is_within_one_unit }
 
-// An input whose output is a unit or more from the true value, or reaches the limit.
+// An input whose output is a unit or more from the true value, reaches the limit, or is above the
+// user's maximum.
 pub data WrongOutput { input: Int, output: Int }
 
 // An input whose sum or output doesn't fit in the width that's given for it.
@@ -13,40 +14,42 @@ pub data TooNarrow { input: Int }
 pub data WrongTarget {}
 
 // Checks the recipe that a listing describes, from its text alone, and returns the outputs.
-pub fn checked_listing(target: Target, text: Str) -> List<Int> {
+pub fn checked_listing(target: Target, text: Str, max_output: Int? = none) -> List<Int> {
   claim if succeeds { result.size == 1 << target.input_bits }
   claim if succeeds {
     every input, output in result {
-      output == listing.read(text).1.output(input) and passes(target, listing.read(text).1, input)
+      output == listing.read(text).1.output(input)
+        and passes(target, listing.read(text).1, max_output, input)
     }
   }
 
   (heading, recipe) = listing.read(text)
   if heading != Heading.of(target) { fail WrongTarget {} }
-  checked_outputs(target, recipe)
+  checked_outputs(target, recipe, max_output)
 }
 
 // All that's asked of a recipe at one input.
-pub spec fn passes(target: Target, recipe: Recipe, input: Int) -> Bool {
+pub spec fn passes(target: Target, recipe: Recipe, max_output: Int?, input: Int) -> Bool {
   is_within_one_unit(target, input, recipe.design.exact_output(input))
     and is_within_one_unit(target, input, recipe.output(input))
     and is_below_limit(target, recipe.output(input))
+    and is_within_max(max_output, recipe.output(input))
     and recipe.is_wide_enough(input)
 }
 
 // Tries every input, and returns the outputs. Fails at the first that's wrong.
-pub fn checked_outputs(target: Target, recipe: Recipe) -> List<Int> {
+pub fn checked_outputs(target: Target, recipe: Recipe, max_output: Int? = none) -> List<Int> {
   require recipe.design.split.input_bits == target.input_bits
   claim if succeeds { result.size == 1 << target.input_bits }
   claim if succeeds {
     every input, output in result {
-      output == recipe.output(input) and passes(target, recipe, input)
+      output == recipe.output(input) and passes(target, recipe, max_output, input)
     }
   }
 
   // Only a wrong recipe is refused.
   claim if fails {
-    any input in 0..1 << target.input_bits { not passes(target, recipe, input) }
+    any input in 0..1 << target.input_bits { not passes(target, recipe, max_output, input) }
   }
 
   var outputs = List<Int>()
@@ -57,6 +60,7 @@ pub fn checked_outputs(target: Target, recipe: Recipe) -> List<Int> {
     output = recipe.capped(uncapped)
     if output != uncapped { check_accuracy(target, input, output) }
     if target.limit() is some(limit) and output >= limit { fail WrongOutput { input, output } }
+    if max_output is some(highest) and output > highest { fail WrongOutput { input, output } }
     if not fits(recipe, sum, recipe.sum_bits) or not fits(recipe, output, recipe.y_bits) {
       fail TooNarrow { input }
     }

@@ -96,6 +96,15 @@ test "a listing that reaches the limit is refused, unless its cap prevents that"
   }
 }
 
+test "a listing that goes above the maximum is refused, unless its cap prevents that" {
+  target = curve_target(["0", "1", "2", "2.5"])
+  text = listing.text(target, full_table([0, 1, 2, 3], 2))
+  expect checked_listing(target, text, 2) == [0, 1, 2, 2]
+  uncapped = text.replace("cap=2", each("cap=3", "cap=none"))
+  expect checked_listing(target, uncapped, 3) == [0, 1, 2, 3]
+  expect checked_listing(target, uncapped, 2) fails WrongOutput { input: 3, output: 3 }
+}
+
 test "an output has to be right both before the cap and after it" {
   expect checked_outputs(sine, full_table([0, 1, 1, 3], 1)) fails WrongOutput {
     input: 3,

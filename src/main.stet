@@ -84,7 +84,7 @@ fn report(target: Target, options: Options) -> Text {
 
   // With --outputs, the lines have the outputs that passed the check, which are below the limit.
   claim if options.outputs {
-    any check.checked_listing(checked, _) returned outputs {
+    any check.checked_listing(checked, _, _) returned outputs {
       identical(checked, target) and result == output_lines(outputs) and every output in outputs {
         is_below_limit(target, output)
           and if target.function is :curve { needs_no_more_bits(target.curve, output) }

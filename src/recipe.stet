@@ -1,10 +1,10 @@
-// All that a controller is told: a design, the cap that keeps its outputs below the limit, and how
-// wide its numbers have to be.
+// All that a controller is told: a design, the cap that keeps its outputs below the limit and
+// within the user's maximum, and how wide its numbers have to be.
 //
 // The search knows nothing of the cap. It's added to the winner, and only if that needs one.
 import ./curve { magnitude_bits }
 import ./design { Design }
-import ./target { Target, is_below_limit }
+import ./target { Target, is_below_limit, is_within_max }
 
 // The number of bits in a number, counting any sign bit.
 pub type Width = Int where 0 <= it <= 63
@@ -17,16 +17,16 @@ pub data Recipe {
   is_signed: Bool = false,  // whether the sum and the output are in two's complement
 }
 
-pub fn Recipe.new(target: Target, design: Design) -> Recipe {
+pub fn Recipe.new(target: Target, design: Design, max_output: Int? = none) -> Recipe {
   claim result.design == design and result.is_signed == target.is_signed()
 
-  // There's a cap just when an output would reach the limit, and it's the highest that doesn't.
+  // There's a cap just when an output would be too high, and it's the highest that isn't.
   claim (result.cap is none) == every input in 0..1 << target.input_bits {
-    is_below_limit(target, design.exact_output(input))
+    not is_too_high(target, max_output, design.exact_output(input))
   }
 
   claim if result.cap is some(cap) {
-    is_below_limit(target, cap) and not is_below_limit(target, cap + 1)
+    not is_too_high(target, max_output, cap) and is_too_high(target, max_output, cap + 1)
   }
 
   // Neither width has a bit to spare.
@@ -56,16 +56,21 @@ pub fn Recipe.new(target: Target, design: Design) -> Recipe {
 
   lowest_y = lowest_sum >> design.split.guard_bits
   highest_y = highest_sum >> design.split.guard_bits
-  cap = if target.limit() is some(limit) and highest_y >= limit { limit - 1 } else { none }
-  top = cap else highest_y
+  var top = highest_y
+  if target.limit() is some(limit) { top = min(top, limit - 1) }
+  if max_output is some(highest) { top = min(top, highest) }
   is_signed = target.is_signed()
   Recipe {
     design,
     sum_bits: width_for(lowest_sum, highest_sum, is_signed),
     y_bits: width_for(min(lowest_y, top), top, is_signed),
-    cap,
+    cap: if top < highest_y { top } else { none },
     is_signed,
   }
+}
+
+spec fn is_too_high(target: Target, max_output: Int?, y: Int) -> Bool {
+  not is_below_limit(target, y) or not is_within_max(max_output, y)
 }
 
 // Returns the fewest bits that hold every number from `lowest` to `highest`.

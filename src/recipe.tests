@@ -3,8 +3,8 @@ import ./helpers { curve_target }
 import ./target { Function }
 
 // The recipe for a single table, with two input bits, three output bits and one guard bit.
-fn recipe_for(function: Function, sums: [Int]) -> Recipe {
-  Recipe(Target { function, input_bits: 2, output_bits: 3 }, design_for(sums))
+fn recipe_for(function: Function, sums: [Int], max_output: Int? = none) -> Recipe {
+  Recipe(Target { function, input_bits: 2, output_bits: 3 }, design_for(sums), max_output)
 }
 
 fn design_for(sums: [Int]) -> Design {
@@ -67,4 +67,31 @@ test "a signed curve's widths are the fewest bits in two's complement, after the
   recipe = Recipe(curve_target(["-8", "0", "0", "7.5"]), design_for(sums))
   expect recipe.is_signed and recipe.sum_bits == sum_bits and recipe.y_bits == y_bits
   expect recipe.cap == if highest_sum == 16 { some(7) } else { none }
+}
+
+test "a maximum is the cap only if an output would be above it, wherever that is" {
+  function = each(Function.sin, Function.recip)
+  input = each(0..4)
+  var sums = [0; 4]
+  sums[input] = 11
+  expect recipe_for(function, sums, 5) == recipe_for(function, sums)
+  sums[input] = 12
+  expect recipe_for(function, sums, 5).cap == 5
+}
+
+test "of the limit and a maximum, the lower one gives the cap" {
+  (max_output, cap) = each((6, 6), (7, 7), (8, 7), (1000, 7))
+  expect recipe_for(:sin, [0, 13, 15, 16], max_output).cap == cap
+}
+
+test "y_bits is counted after a maximum, and sum_bits before it" {
+  (values, sums, max_output, sum_bits, y_bits) = each(
+    (["0", "1", "2", "3.5"], [0, 2, 4, 8], 3, 4, 2),
+    (["0.5", "0.5", "0.5", "0.5"], [2, 2, 2, 2], 0, 2, 0),
+    (["-2", "-1", "0", "1.5"], [-4, -2, 0, 4], 1, 4, 2),
+    (["-4.5", "-4.5", "-4.5", "-4.5"], [-8, -8, -8, -8], -5, 4, 4),
+  )
+
+  recipe = Recipe(curve_target(values.map(value => "{value}")), design_for(sums), max_output)
+  expect recipe.cap == max_output and recipe.sum_bits == sum_bits and recipe.y_bits == y_bits
 }

@@ -118,6 +118,11 @@ pub spec fn is_below_limit(target: Target, y: Int) -> Bool {
   }
 }
 
+// Says that y isn't above the highest output that the user can take, if they gave one.
+pub spec fn is_within_max(max_output: Int?, y: Int) -> Bool {
+  if max_output is some(highest) { y <= highest }
+}
+
 pub fn Target.reference(self, input: Int) -> Reference {
   require 0 <= input < @input_count()
   claim is_within_one_unit(self, input, result.floor)
