@@ -13,6 +13,21 @@ pub data TooNarrow { input: Int }
 // A listing for another function, or for other widths.
 pub data WrongTarget {}
 
+// A maximum that no design could keep to, and still be within one unit.
+pub data MaxTooLow { lowest: Int }
+
+MaxTooLow is Shown {
+  fn text(self) -> LogLine {
+    "has to be at least {@lowest}, or an output would be a unit or more below its true value"
+  }
+}
+
+pub fn check_max(target: Target, max_output: Int?) {
+  highest = max_output else return
+  lowest = target.lowest_max()
+  if highest < lowest { fail MaxTooLow { lowest } }
+}
+
 // Checks the recipe that a listing describes, from its text alone, and returns the outputs.
 pub fn checked_listing(target: Target, text: Str, max_output: Int? = none) -> List<Int> {
   claim if succeeds { result.size == 1 << target.input_bits }

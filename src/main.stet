@@ -10,6 +10,8 @@ import ./recipe { Recipe }
 import ./search { TableCount }
 import ./target { Function, InputBits, Target, is_below_limit, is_within_one_unit, max_output_bits }
 
+type MaxOutput = Int where -(1 << 40) < it < 1 << 40, "has to be less than 2^40 from zero"
+
 // Replaces a function's table with a few small ones whose entries are added.
 // `smalltables curve INPUT_BITS OUTPUT_BITS < FILE` does that for a curve of your own. It reads
 // 2^INPUT_BITS values from standard input, one to a line, which may rise or fall but not both.
@@ -19,6 +21,7 @@ data Options {
   output_bits: Int,  // the bits after the point in the result, up to 32; a curve may have 0
   tables: TableCount = 4,  // the most tables to use, counting the coarse one
   word: WordBits = 1,  // round each entry's width up to a multiple of this, such as 8
+  max: MaxOutput? = none,  // the highest output, in units; at least the top value, rounded down
   outputs: Bool,  // print each input and its checked output, in place of the tables
 }
   where function is :curve or 1 <= output_bits <= max_output_bits,
@@ -30,7 +33,8 @@ Options is cli.Cli {
   input_bits as "INPUT_BITS",
   output_bits as "OUTPUT_BITS",
   tables as "-t --tables N",
-  word as "-w --word BITS"
+  word as "-w --word BITS",
+  max as "--max Y"
 }
 
 // A line for each input, in order, which has the input and then its output.
@@ -105,12 +109,12 @@ fn report(target: Target, options: Options) -> Text {
   }
 
   // Its cap and its widths are the ones that it needs, and no more.
-  claim before listing.text(_, listed) { listed == Recipe(target, listed.design) }
+  claim before listing.text(_, listed) { listed == Recipe(target, listed.design, options.max) }
 
   finalists = search.finalists(target, options.tables, options.word)
   winner = finalists.last() else panic("a single table always fits")
-  text = "{comparison.text(finalists)}\n{listing.text(target, Recipe(target, winner))}"
-  outputs = check.checked_listing(target, text) catch e {
+  text = "{comparison.text(finalists)}\n{listing.text(target, Recipe(target, winner, options.max))}"
+  outputs = check.checked_listing(target, text, options.max) catch e {
     panic("the winner failed its check: {e}")
   }
 
@@ -156,6 +160,10 @@ fn main() -> u8 {
     input_bits: options.input_bits,
     output_bits: options.output_bits,
     curve: given,
+  }
+
+  check.check_max(target, options.max) catch e {
+    return cli.report(cli.invalid("smalltables", "--max: {e}"))
   }
 
   io.with_stdout(add => add(report(target, options))) catch e {

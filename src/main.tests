@@ -624,3 +624,70 @@ test "prints README.md's curve" with scenarios {
         """)
   })
 }
+
+test "--max caps the outputs that would be above it" with scenarios {
+  with_tool(() => {
+    expect run_command("cbrt 6 6 --outputs").stdout.ends_with("\n63 81\n")
+    expect run_command("cbrt 6 6 --max 80 --outputs").stdout.ends_with("\n63 80\n")
+    expect run_command("curve 1 0 --max 0 --outputs", "0.1\n0.9")
+      == CommandResult { stdout: "0 0\n1 0\n" }
+  })
+}
+
+test "a --max that's a unit or more below a true value is refused" with scenarios {
+  (arguments, input, lowest) = each(
+    ("recip 6 6 --max 63", "", 64),
+    ("sqrt 8 8 --max 300 --outputs", "", 361),
+    ("sin 8 8 --max -1", "", 255),
+    ("curve 1 0 --max 999", "0\n1000", 1000),
+    ("curve 1 0 --max -1", "0\n0", 0),
+    ("curve 1 1 --max -10", "-4.37\n-40", -9),
+  )
+
+  with_tool(() => {
+    why = "or an output would be a unit or more below its true value"
+    expect run_command(arguments, input) == CommandResult {
+      exit_code: 2,
+      stderr: "smalltables: --max: has to be at least {lowest}, {why} (see --help)\n",
+    }
+  })
+}
+
+test "--max is a whole number that's less than 2^40 from zero" with scenarios {
+  with_tool(() => {
+    for y in ["400.5", "999.0", "1e3", "none"] {
+      expect refusal("sqrt 8 8 --max {y}") == "smalltables: --max has to be an integer (see --help)"
+    }
+
+    for y in [1 << 40, -(1 << 40)] {
+      expect refusal("sqrt 8 8 --max {y}")
+        == "smalltables: --max: has to be less than 2^40 from zero (see --help)"
+    }
+
+    expect refusal("sqrt 8 8 --max 99999999999999999999")
+      == "smalltables: --max is out of range (see --help)"
+
+    for y in [(1 << 40) - 1, 1 - (1 << 40)] {
+      expect run_command("curve 1 0 --max {y} --outputs", "{y}\n{y}")
+        == CommandResult { stdout: "0 {y}\n1 {y}\n" }
+    }
+  })
+}
+
+test "a curve's fault is reported before a --max that's too low" with scenarios {
+  with_tool(() => {
+    expect run_command("curve 1 0 --max 0", "5").stderr.contains("too few values")
+  })
+}
+
+test "the last --max counts" with scenarios {
+  with_tool(() => {
+    expect run_command("cbrt 6 6 --max 0 --max +80") == run_command("cbrt 6 6 --max 80")
+  })
+}
+
+test "the help describes --max" with scenarios {
+  with_tool(() => {
+    expect run_command("--help").stdout.contains("--max Y          the highest output")
+  })
+}

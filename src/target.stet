@@ -151,6 +151,14 @@ pub fn Target.reference(self, input: Int) -> Reference {
   }
 }
 
+// Returns the lowest maximum that leaves each input an output within one unit. That's the highest
+// true value, rounded down.
+pub fn Target.lowest_max(self) -> Int {
+  var highest = @reference(0).floor
+  for input in 1..@input_count() { highest = max(highest, @reference(input).floor) }
+  highest
+}
+
 // The outputs that are within one unit have no gaps between them.
 pub proof fn has_no_gaps(target: Target, input: Int, low: Int, middle: Int, high: Int) {
   require 0 <= input < 1 << target.input_bits

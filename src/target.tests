@@ -1,4 +1,4 @@
-import ./helpers { Formula, formulas }
+import ./helpers { Formula, curve_target, formulas }
 
 fn rounded(
   function: Function,
@@ -50,4 +50,12 @@ test "each function only rises or only falls" {
     expect (target.reference(input).floor < target.reference(input - 1).floor)
       == target.is_falling()
   }
+}
+
+test "the lowest maximum is the highest true value, rounded down" {
+  expect Target { function: :recip, input_bits: 6, output_bits: 6 }.lowest_max() == 64
+  expect Target { function: :cbrt, input_bits: 6, output_bits: 6 }.lowest_max() == 80  // 80.42
+  expect curve_target(["0", "999.99999999999999999999"]).lowest_max() == 999
+  expect curve_target(["1000", "0"]).lowest_max() == 1000
+  expect curve_target(["-1e-999", "-7"]).lowest_max() == -1
 }
