@@ -691,3 +691,180 @@ test "the help describes --max" with scenarios {
     expect run_command("--help").stdout.contains("--max Y          the highest output")
   })
 }
+
+const quarter_sine = """
+  0.000 24.541 49.068 73.565 98.017 122.411 146.730 170.962 195.090 219.101 242.980 266.713
+  290.285 313.682 336.890 359.895 382.683 405.241 427.555 449.611 471.397 492.898 514.103 534.998
+  555.570 575.808 595.699 615.232 634.393 653.173 671.559 689.541 707.107 724.247 740.951 757.209
+  773.010 788.346 803.208 817.585 831.470 844.854 857.729 870.087 881.921 893.224 903.989 914.210
+  923.880 932.993 941.544 949.528 956.940 963.776 970.031 975.702 980.785 985.278 989.177 992.480
+  995.185 997.290 998.795 999.699
+  """
+
+test "a timer's curve is capped at 999" with scenarios {
+  with_tool(() => {
+    stdout = """
+      # The smallest design for each number of tables that saves memory. The last is chosen.
+      # tables      bits  saving  split of the input, from its top bit
+      #      1       640    1.0x  6 coarse
+      #      2       400    1.6x  4 coarse + 2 in 16 rows
+
+      # y / 2^0 is the curve's value at input i. Sizes are in bits.
+      {recipe_steps}
+
+      function=curve input_bits=6 output_bits=0
+      guard_bits=1 offset=75 corrections=added
+      sum_bits=11 y_bits=10 cap=999
+
+      coarse index_bits=4 entries=16 width=11 size=176
+           0,  195,  388,  576,  758,  932, 1097, 1250,
+        1391, 1517, 1628, 1722, 1799, 1859, 1900, 1921,
+
+      correction row_bits=4 group_bits=2 shift=0 entries=32 width=7 size=224
+        24, 73, 24, 72, 23, 71, 23, 69,
+        22, 66, 21, 63, 19, 59, 18, 55,
+        16, 50, 14, 44, 12, 38, 10, 32,
+         8, 25,  6, 18,  3, 11,  1,  4,
+
+      total size=400
+
+      """
+
+    expect run_command("curve 6 0 --max 999", one_to_a_line(quarter_sine))
+      == CommandResult { stdout }
+  })
+}
+
+const quarter_sine_outputs = [
+  0, 25, 49, 74, 98, 122, 147, 171, 195, 219, 243, 267, 290, 313, 337, 360, 383, 405, 427, 449, 471,
+  492, 514, 535, 556, 576, 595, 615, 634, 653, 671, 690, 707, 724, 741, 758, 773, 788, 803, 818,
+  832, 845, 857, 870, 882, 893, 903, 914, 924, 932, 941, 949, 957, 963, 970, 976, 981, 985, 989,
+  993, 995, 997, 998, 999,
+]
+
+test "--outputs prints the outputs after --max" with scenarios {
+  with_tool(() => {
+    expect run_command("curve 6 0 --max 999 --outputs", one_to_a_line(quarter_sine))
+      == CommandResult { stdout: numbered(quarter_sine_outputs) }
+  })
+}
+
+test "--max gives a cap to a function that has no limit" with scenarios {
+  with_tool(() => {
+    stdout = """
+      # The smallest design for each number of tables that saves memory. The last is chosen.
+      # tables      bits  saving  split of the input, from its top bit
+      #      1        80    1.0x  4 coarse + 2 ignored
+      #      2        36    2.2x  2 coarse + 2 in 2 rows + 2 ignored
+      #      3        24    3.3x  1 coarse + 2 in 2 rows + 2 in 1 row + 1 ignored
+      #      4        19    4.2x  1 coarse + 1 in 1 row + 1 in 2 rows + 2 in 1 row + 1 ignored
+
+      # y / 2^6 is cbrt(x), where x = 1 + i / 2^6. Sizes are in bits.
+      {recipe_steps}
+
+      function=cbrt input_bits=6 output_bits=6
+      guard_bits=1 offset=139 corrections=added
+      sum_bits=8 y_bits=7 cap=80
+
+      coarse index_bits=1 entries=2 width=5 size=10
+         0, 17,
+
+      correction row_bits=0 group_bits=1 shift=4 entries=1 width=3 size=3
+        4,
+
+      correction row_bits=1 group_bits=1 shift=3 entries=2 width=2 size=4
+        2, 1,
+
+      correction row_bits=0 group_bits=2 shift=1 entries=2 width=1 size=2
+        0, 1,
+
+      total size=19
+
+      """
+
+    expect run_command("cbrt 6 6 --max 80") == CommandResult { stdout }
+  })
+}
+
+const below_zero = """
+  -4.37 -5.52 -6.85 -8.37 -10.06 -11.93 -13.98 -16.21 -18.62 -21.21 -23.98 -26.93 -30.06 -33.37
+  -36.85 -40.52
+  """
+
+test "--max may be negative" with scenarios {
+  with_tool(() => {
+    stdout = """
+      # The smallest design for each number of tables that saves memory. The last is chosen.
+      # tables      bits  saving  split of the input, from its top bit
+      #      1        96    1.0x  4 coarse
+      #      2        40    2.4x  2 coarse + 2 in 2 rows
+      #      3        38    2.5x  2 coarse + 1 in 4 rows + 1 in 1 row
+
+      # y / 2^0 is the curve's value at input i. Sizes are in bits.
+      {signed_steps}
+
+      function=curve input_bits=4 output_bits=0
+      guard_bits=1 offset=-71 corrections=subtracted
+      sum_bits=8 y_bits=7 cap=-5 signed=yes
+
+      coarse index_bits=2 entries=4 width=6 size=24
+        58, 45, 25,  0,
+
+      correction row_bits=2 group_bits=1 shift=1 entries=4 width=3 size=12
+        2, 3, 5, 6,
+
+      correction row_bits=0 group_bits=1 shift=0 entries=1 width=2 size=2
+        2,
+
+      total size=38
+
+      """
+
+    expect run_command("curve 4 0 --max -5", one_to_a_line(below_zero)) == CommandResult { stdout }
+  })
+}
+
+const degrees = """
+  0.000 17.664 35.286 52.823 70.233 87.473 104.502 121.280 137.766 153.920 169.703 185.077 200.005
+  214.452 228.382 241.761 254.558 266.742 278.284 289.155 299.329 308.782 317.492 325.436 332.597
+  338.956 344.499 349.211 353.083 356.104 358.267 359.566
+  """
+
+test "--max works with --word" with scenarios {
+  with_tool(() => {
+    stdout = """
+      # The smallest design for each number of tables that saves memory. The last is chosen.
+      # tables      bits  saving  split of the input, from its top bit
+      #      1       512    1.0x  5 coarse
+      #      2       256    2.0x  3 coarse + 2 in 8 rows
+
+      # y / 2^0 is the curve's value at input i. Sizes are in bits.
+      {recipe_steps}
+
+      function=curve input_bits=5 output_bits=0
+      guard_bits=1 offset=54 corrections=added
+      sum_bits=10 y_bits=9 cap=359
+
+      coarse index_bits=3 entries=8 width=16 size=128
+          0, 139, 270, 389, 491, 572, 629, 661,
+
+      correction row_bits=3 group_bits=2 shift=0 entries=16 width=8 size=128
+        17, 52, 17, 51, 15, 47, 13, 41,
+        11, 34,  8, 26,  5, 16,  2,  6,
+
+      total size=256
+
+      """
+
+    expect run_command("curve 5 0 --word 8 --max 359", one_to_a_line(degrees))
+      == CommandResult { stdout }
+  })
+}
+
+// Tests above have these two listings word for word.
+test "a --max that no output goes above changes nothing" with scenarios {
+  with_tool(() => {
+    expect run_command("sin 8 8 --max {each(255, 256, 1000)}") == run_command("sin 8 8")
+    expect run_command("recip 6 6 --tables 2 --max 64") == run_command("recip 6 6 --tables 2")
+  })
+}
