@@ -4,8 +4,9 @@
 The recipe's own lines are run as Python, and the true values are those of the formula above it, or a
 curve's as they were written. For each case, the outputs have to be those that the program checked,
 less than one unit from the true values, and within any limit. They have to be the same with a sum
-that wraps at its printed width. The sizes, widths and cap have to be true too. Nothing here is
-shared with the program. Cases that are given as arguments replace those below.
+that wraps at its printed width. The sizes, widths and cap have to be true too. Each case is
+then run with --max at its highest output, and at one and two units less. Nothing here is shared with
+the program. Cases that are given as arguments replace those below.
 """
 import math
 import os
@@ -45,6 +46,7 @@ CASES = [
     "hair 4 32",
     "widest 10 0",
     "widest 16 32 --word 22",
+    *(f"{name} {n} {m}" for name in ["cbrt", "exp2", "freezer", "gamma"] for n in [3, 6] for m in range(1, 9)),
     *(f"random{seed} {1 + seed % 8} {seed % 33} --word {1 + seed % 5 * 7}" for seed in range(200)),
 ]
 
@@ -210,6 +212,25 @@ def is_within_one_unit(formula, x, n, m, y):
     return (y - 1) ** q * bottom < top << (q * m) < (y + 1) ** q * bottom
 
 
+def check_max(arguments, written, listing, outputs, is_right, highest):
+    """Compares a run that has --max with the listing and the outputs of the run without it."""
+    arguments += f" --max {highest}"
+    is_accurate = all(is_right(i, highest) for i, y in enumerate(outputs) if y > highest)
+    if not is_accurate or abs(highest) >= 1 << 40:
+        command = [os.environ["PROGRAM"], *arguments.split()]
+        refusal = subprocess.run(command, input="\n".join(written), capture_output=True, text=True)
+        assert (refusal.returncode, refusal.stdout) == (2, "") and "--max" in refusal.stderr, arguments
+        return
+
+    capped = [min(y, highest) for y in outputs]
+    if capped != outputs:
+        y_bits = fewest_bits(capped, "signed=yes" in listing)
+        listing = re.sub(r"y_bits=\d+ cap=\S+", f"y_bits={y_bits} cap={highest}", listing)
+    assert run(arguments, written) == listing, arguments
+    lines = run(arguments + " --outputs", written).splitlines()
+    assert lines == [f"{i} {y}" for i, y in enumerate(capped)], arguments
+
+
 def check(case):
     function, n, m = case.split()[:3]
     n, m = int(n), int(m)
@@ -241,6 +262,11 @@ def check(case):
     assert heading.get("signed") == ("yes" if is_signed else None), case
     assert (recipe[-1] == "# " + SIGNED) == is_signed, case
 
+    def is_right(i, y):
+        if values:
+            return y - 1 < values[i] < y + 1
+        return is_within_one_unit(formula, (int(start) << n) + i, n, m, y)
+
     exact = follow(recipe, heading, coarse, corrections, is_narrow=False)
     narrow = follow(recipe, heading, coarse, corrections, is_narrow=True)
     sums, outputs = [], []
@@ -250,10 +276,7 @@ def check(case):
         finished_sum, y = exact(i)
         assert narrow(i) == (finished_sum, y), (case, i)
         assert line == f"{i} {y}", (case, i)
-        if values:
-            assert y - 1 < values[i] < y + 1, (case, i)
-        else:
-            assert is_within_one_unit(formula, (int(start) << n) + i, n, m, y), (case, i)
+        assert is_right(i, y), (case, i)
         assert -limit <= y < limit, (case, i)
         sums.append(finished_sum)
         outputs.append(y)
@@ -262,6 +285,9 @@ def check(case):
     assert heading["y_bits"] == fewest_bits(outputs, is_signed), case
     needs_cap = max(sums) >> heading["guard_bits"] >= limit
     assert heading["cap"] == (limit - 1 if needs_cap else "none"), case
+
+    for step in range(3):
+        check_max(arguments, written, listing, outputs, is_right, max(outputs) - step)
 
 
 if __name__ == "__main__":
