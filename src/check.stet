@@ -1,7 +1,9 @@
 // The last word on a design. It shares nothing with the search but the references.
 import ./listing { Heading }
 import ./recipe { Recipe, Width }
-import ./target { Target, has_no_gaps, is_below_limit, is_within_max, is_within_one_unit }
+import ./target {
+  Target, can_keep_to, has_no_gaps, is_below_limit, is_within_max, is_within_one_unit,
+}
 
 // An input whose output is a unit or more from the true value, reaches the limit, or is above the
 // user's maximum.
@@ -23,6 +25,12 @@ MaxTooLow is Shown {
 }
 
 pub fn check_max(target: Target, max_output: Int?) {
+  // A maximum is refused just when some input has no right output that keeps to it.
+  claim succeeds
+    == if max_output is some(given) {
+      every input in 0..1 << target.input_bits { can_keep_to(target, input, given) }
+    }
+
   highest = max_output else return
   lowest = target.lowest_max()
   if highest < lowest { fail MaxTooLow { lowest } }

@@ -8,7 +8,9 @@ import ./fit { Samples }
 import ./listing
 import ./recipe { Recipe }
 import ./search { TableCount }
-import ./target { Function, InputBits, Target, is_below_limit, is_within_one_unit, max_output_bits }
+import ./target {
+  Function, InputBits, Target, is_below_limit, is_within_max, is_within_one_unit, max_output_bits,
+}
 
 type MaxOutput = Int where -(1 << 40) < it < 1 << 40, "has to be less than 2^40 from zero"
 
@@ -71,6 +73,13 @@ fn report(target: Target, options: Options) -> Text {
     }
   }
 
+  // They're never above --max.
+  claim if not options.outputs {
+    every input in 0..1 << target.input_bits {
+      is_within_max(options.max, listing.read(result).1.output(input))
+    }
+  }
+
   // A curve's outputs need no more bits than its values, and have a sign only if those do.
   claim if not options.outputs and target.function is :curve {
     every input in 0..1 << target.input_bits {
@@ -86,11 +95,13 @@ fn report(target: Target, options: Options) -> Text {
   // Each of those tables has the right number of entries, and they fit in its printed width.
   claim if not options.outputs { listing.read(result).1.design.has_true_sizes() }
 
-  // With --outputs, the lines have the outputs that passed the check, which are below the limit.
+  // With --outputs, the lines have the outputs that passed the check, which are below the limit
+  // and not above --max.
   claim if options.outputs {
     any check.checked_listing(checked, _, _) returned outputs {
       identical(checked, target) and result == output_lines(outputs) and every output in outputs {
         is_below_limit(target, output)
+          and is_within_max(options.max, output)
           and if target.function is :curve { needs_no_more_bits(target.curve, output) }
       }
     }
@@ -138,6 +149,13 @@ fn main() -> u8 {
       and if options.function is :curve {
         any read_curve(_) returned given { identical(given, target.curve) }
       }
+  }
+
+  // And only once its --max has been found usable.
+  claim before report(target, options) {
+    any check.check_max(checked, highest) returned _ {
+      identical(checked, target) and highest == options.max
+    }
   }
 
   // The other functions read nothing.

@@ -35,7 +35,7 @@ pub fn Recipe.new(target: Target, design: Design, max_output: Int? = none) -> Re
   }
 
   claim any input in 0..1 << target.input_bits {
-    not result.holds(result.y_bits - 1, result.output(input))
+    not result.holds(result.y_bits - 1, result.exact_output(input))
   }
 
   var lowest_sum = Int.max_value(), highest_sum = Int.min_value()
@@ -45,6 +45,7 @@ pub fn Recipe.new(target: Target, design: Design, max_output: Int? = none) -> Re
         and any at in 0..input { design.exact_sum(at) == highest_sum }
     }
 
+    invariant every at in 0..input { design.exact_sum(at) <= highest_sum }
     invariant if input == 0 {
       lowest_sum == Int.max_value() and highest_sum == Int.min_value()
     }
@@ -56,17 +57,37 @@ pub fn Recipe.new(target: Target, design: Design, max_output: Int? = none) -> Re
 
   lowest_y = lowest_sum >> design.split.guard_bits
   highest_y = highest_sum >> design.split.guard_bits
-  var top = highest_y
-  if target.limit() is some(limit) { top = min(top, limit - 1) }
-  if max_output is some(highest) { top = min(top, highest) }
+  prove every input in 0..1 << target.input_bits { design.exact_output(input) <= highest_y }
+  cap = cap_for(target, max_output, highest_y)
+  top = cap else highest_y
   is_signed = target.is_signed()
-  Recipe {
+  recipe = Recipe {
     design,
     sum_bits: width_for(lowest_sum, highest_sum, is_signed),
     y_bits: width_for(min(lowest_y, top), top, is_signed),
-    cap: if top < highest_y { top } else { none },
+    cap,
     is_signed,
   }
+
+  prove recipe.capped(highest_y) == top and recipe.capped(lowest_y) == min(lowest_y, top)
+  prove not recipe.holds(recipe.y_bits - 1, top)
+    or not recipe.holds(recipe.y_bits - 1, min(lowest_y, top))
+  recipe
+}
+
+// Returns the cap for outputs that go up to `highest_y`, if they need one.
+fn cap_for(target: Target, max_output: Int?, highest_y: Int) -> Int? {
+  claim (result is none) == not is_too_high(target, max_output, highest_y)
+  claim if result is some(cap) {
+    cap < highest_y
+      and not is_too_high(target, max_output, cap)
+      and is_too_high(target, max_output, cap + 1)
+  }
+
+  var top = highest_y
+  if target.limit() is some(limit) { top = min(top, limit - 1) }
+  if max_output is some(highest) { top = min(top, highest) }
+  if top < highest_y { top } else { none }
 }
 
 spec fn is_too_high(target: Target, max_output: Int?, y: Int) -> Bool {
@@ -94,8 +115,18 @@ pub spec fn Recipe.holds(self, bits: Int, number: Int) -> Bool {
   }
 }
 
+// The listing's recipe, in arithmetic that can't overflow.
+spec fn Recipe.exact_output(self, input: Int) -> Int {
+  y = @design.exact_output(input)
+  if @cap is some(cap) and y > cap { cap } else { y }
+}
+
 // Does what the controller will do.
-pub fn Recipe.output(self, input: Int) -> Int { @capped(@design.output(input)) }
+pub fn Recipe.output(self, input: Int) -> Int {
+  claim result == @exact_output(input)
+
+  @capped(@design.output(input))
+}
 
 pub fn Recipe.capped(self, y: Int) -> Int {
   if @cap is some(cap) { min(y, cap) } else { y }

@@ -151,11 +151,35 @@ pub fn Target.reference(self, input: Int) -> Reference {
   }
 }
 
+// Says that the input has an output that's within one unit, and isn't above `highest`.
+pub spec fn can_keep_to(target: Target, input: Int, highest: Int) -> Bool {
+  any y: Int { y <= highest and is_within_one_unit(target, input, y) }
+}
+
 // Returns the lowest maximum that leaves each input an output within one unit. That's the highest
 // true value, rounded down.
 pub fn Target.lowest_max(self) -> Int {
-  var highest = @reference(0).floor
-  for input in 1..@input_count() { highest = max(highest, @reference(input).floor) }
+  claim every input in 0..1 << @input_bits { can_keep_to(self, input, result) }
+  claim any input in 0..1 << @input_bits { not can_keep_to(self, input, result - 1) }
+
+  var highest = Int.min_value()
+  for input in 0..@input_count() {
+    invariant every at in 0..input { can_keep_to(self, at, highest) }
+    invariant if input == 0 { highest == Int.min_value() }
+    invariant if input > 0 {
+      any at in 0..input { not can_keep_to(self, at, highest - 1) }
+    }
+
+    floor = @reference(input).floor
+    prove every y: Int {
+      if y < floor { not is_within_one_unit(self, input, y) }
+    } by {
+      has_no_gaps(self, input, y, floor - 1, floor)
+    }
+
+    highest = max(highest, floor)
+  }
+
   highest
 }
 
