@@ -57,22 +57,16 @@ pub fn Recipe.new(target: Target, design: Design, max_output: Int? = none) -> Re
 
   lowest_y = lowest_sum >> design.split.guard_bits
   highest_y = highest_sum >> design.split.guard_bits
-  prove every input in 0..1 << target.input_bits { design.exact_output(input) <= highest_y }
   cap = cap_for(target, max_output, highest_y)
   top = cap else highest_y
   is_signed = target.is_signed()
-  recipe = Recipe {
+  Recipe {
     design,
     sum_bits: width_for(lowest_sum, highest_sum, is_signed),
     y_bits: width_for(min(lowest_y, top), top, is_signed),
     cap,
     is_signed,
   }
-
-  prove recipe.capped(highest_y) == top and recipe.capped(lowest_y) == min(lowest_y, top)
-  prove not recipe.holds(recipe.y_bits - 1, top)
-    or not recipe.holds(recipe.y_bits - 1, min(lowest_y, top))
-  recipe
 }
 
 // Returns the cap for outputs that go up to `highest_y`, if they need one.

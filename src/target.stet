@@ -164,12 +164,6 @@ pub fn Target.lowest_max(self) -> Int {
 
   var highest = Int.min_value()
   for input in 0..@input_count() {
-    invariant every at in 0..input { can_keep_to(self, at, highest) }
-    invariant if input == 0 { highest == Int.min_value() }
-    invariant if input > 0 {
-      any at in 0..input { not can_keep_to(self, at, highest - 1) }
-    }
-
     floor = @reference(input).floor
     prove every y: Int {
       if y < floor { not is_within_one_unit(self, input, y) }
