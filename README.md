@@ -40,6 +40,7 @@ INPUT_BITS is from 1 to 20, and OUTPUT_BITS from 1 to 32, or from 0 for a curve.
 
 - `--tables N` is the most tables to use, counting the coarse one. The default is 4.
 - `--word BITS` rounds each entry's width up to a multiple of BITS before the splits are compared. Use 8 if you'll store entries in whole bytes. The default counts packed bits.
+- `--max Y` is the [highest output](#a-highest-output-of-your-own) that you can take, such as 999 for a timer with a period of 1000.
 - `--outputs` prints each input and its checked output in place of the tables, to test your controller's code against.
 
 It exits with 2 for a wrong command line or curve, and 1 if the tables or outputs can't be written, or 141 if that's because a pipe was closed.
@@ -86,13 +87,22 @@ Anything else is refused, with a message that names the first line at fault, or 
 
 With the default tables, 2^20 values usually take a few seconds and up to 300 MB. The worst that we've found is a straight line with a ripple that repeats every few inputs, at 20 seconds and 3 GB. Each further table can multiply both, most of all for a curve that's nearly straight, so raise `--tables` one at a time.
 
+## A highest output of your own
+A value of 999.7 may come out as 999 or 1000. If your range ends at 999, say so with `--max 999`, and no output will be above it. It works for every function and for curves. Y is a whole number of output units, less than 2^40 from zero, and may be zero or negative.
+
+    tmp/smalltables cbrt 6 6 --max 80
+
+Those tables would give 81 at the last input, so the listing says `cap=80`, and `y_bits` is counted after that cap. The rest of the listing is the same as without the option, so it costs no table memory. `--outputs` prints the outputs after the cap. If no output would be above Y anyway, nothing changes.
+
+**Y can't be less than the highest true value, rounded down,** since every output still has to be less than one unit from its value. A lower Y exits with 2, and the message gives the least that will do. So `--max 999` suits values up to 999.99…, but not a value of exactly 1000. To cut the top off a curve, do that to its values.
+
 ## On the controller
 The listing gives the widths that you need. For `sin 8 8` it says `sum_bits=10 y_bits=8 cap=255`.
 - `sum_bits` is the fewest bits that hold every input's finished sum, before the guard bits are dropped. The recipe's `sum` needs that many, however narrow the entries are, so widen an entry before you take `~` of it. The sum may wrap along the way.
 - `y_bits` is the fewest bits that hold every output, after the cap. It can be more than OUTPUT_BITS, as `recip 6 6` gives 64 at input 0.
 - Both may be unsigned, unless the line ends with `signed=yes`, as it does for a curve that has any value below zero. Then both widths are in two's complement, and `>>` has to round down. The offset may be negative, but entries never are, so don't extend an entry's sign.
 - No output of `sin` or `log2` reaches 2^OUTPUT_BITS, and none of `exp2` reaches twice that. A curve's limit is the least of 1, 2, 4, 8, … units such that every value is below it, and none is below its negative. The same then goes for its outputs, so a curve from 0 to 255.4 units never gives 256, and one from -128 to 127.5 fits in a signed byte.
-- If the tables would reach the limit at some input, `cap` is the limit less one, and the recipe ends with one comparison. Otherwise it's `none`, as it always is for `recip`, `sqrt`, `rsqrt` and `cbrt`.
+- If the tables would reach the limit or go above `--max` at some input, `cap` is the highest output that does neither, and the recipe ends with one comparison. Otherwise it's `none`. `recip`, `sqrt`, `rsqrt` and `cbrt` have no limit, so only `--max` gives them a cap.
 - **Apply the cap before you narrow the result to `y_bits`.** Until then, `sin 8 8` can have 256, which is 0 in a byte.
 - **Outputs may step backward by one unit,** since each can be rounded either way and the least memory comes first. `sqrt 8 8` gives 314 at input 127 and 313 at 128. That could upset a control loop, or a search over the outputs.
 
@@ -100,21 +110,22 @@ The listing gives the widths that you need. For `sin 8 8` it says `sum_bits=10 y
 The input's top bits index the coarse table. The rest are cut into groups, each with a correction table, and the lowest may be ignored. A correction table has a row for each value of some of the top bits, and stores only half of each row, as the other half mirrors it. The search covers every such split, with 0 to 7 guard bits. Corrections come from the function's slope, which for a curve is taken from its values, and coarse entries are then solved for exactly.
 
 ## What's proved and what's tested
-**Checked on every run.** Before anything is printed, the listing is read back from its text. Its sizes are checked against its entries, and its output at every input against an exact integer reference, both before and after the cap. Each output has to be below any limit, and each sum and output has to fit in its printed width. If any of that failed, the program would panic and print no tables.
+**Checked on every run.** Before anything is printed, the listing is read back from its text. Its sizes are checked against its entries, and its output at every input against an exact integer reference, both before and after the cap. Each output has to be below any limit and no higher than any `--max`, and each sum and output has to fit in its printed width. If any of that failed, the program would panic and print no tables.
 
 **Proved,** for runs that end without a panic.
 - That check can't be skipped or fooled. If a listing is made, its tables, as the program reads and adds them, are less than one unit from the true value at every input, both before and after the cap. For `log2`, `exp2` and `sin`, the proof takes it as given that their 61-bit series are off by less than 20 in the last place, and are exact at the first input. For a curve, it goes by the outputs that each value was found to allow when it was read.
 - Once a curve's value has been read as an exact fraction, the outputs that it allows are just those that are less than one unit from it.
 - The checked outputs are the ones that those tables and their cap give, and the check finds fault only with an output that's wrong or a width that's too narrow.
-- No output of `sin`, `log2`, `exp2` or a curve reaches its limit. Every finished sum fits in `sum_bits` bits, and every output in `y_bits`, signed or not as the listing says. These are by way of the check.
+- No output of `sin`, `log2`, `exp2` or a curve reaches its limit, and no output is above `--max`. Every finished sum fits in `sum_bits` bits, and every output in `y_bits`, signed or not as the listing says. These are by way of the check.
 - A curve's outputs need no more bits than its values, and none is negative unless a value is. This too is by way of the check. Its limit is the least that will do, and the winner is signed just when a value is below zero.
-- The winner gets a cap just when it would reach the limit, and the cap is the limit less one. Neither of its two widths has a bit to spare.
+- A `--max` is found too low just when some input has no output that keeps to it and is within one unit. No listing is made for such a one.
+- The winner gets a cap just when it would reach the limit or go above `--max`, and the cap is the highest output that does neither. Neither of its two widths has a bit to spare.
 - Each of those tables has as many entries as its split calls for, and each entry fits in its width. This too is by way of the check.
-- The winner is the smallest, at every width and for every `--tables` and `--word`. Take any split of the kind above, with the corrections that the slope gives it and any coarse table at all. If that keeps to your `--tables` and `--word`, and is right on every input with no cap, it's no smaller than the winner. Other corrections might do better, and the proof says nothing of them.
+- The winner is the smallest, at every width and for every `--tables` and `--word`, with or without `--max`. Take any split of the kind above, with the corrections that the slope gives it and any coarse table at all. If that keeps to your `--tables` and `--word`, and is right on every input with no cap, it's no smaller than the winner. Other corrections might do better, and the proof says nothing of them.
 - Apart from `--help`, a run that exits with 0 has printed all of that listing and nothing else, for the function and widths that it read from the command line, and any curve that it read. With `--outputs`, it has printed each input and its checked output, in order.
 - Only `curve` reads standard input.
 
-The claims that say so are on `report` and `main` in src/main.stet, and in src/check.stet, src/recipe.stet, src/curve.stet and src/number.stet.
+The claims that say so are on `report` and `main` in src/main.stet, and in src/check.stet, src/recipe.stet, src/target.stet, src/curve.stet and src/number.stet.
 
 **Only tested.**
 - That the series are that close. Each is compared, at all 2^20 inputs, with a 128-bit value that's worked out another way.
@@ -124,6 +135,7 @@ The claims that say so are on `report` and `main` in src/main.stet, and in src/c
 - Writing the winner as text, and reading it back. The proofs that it's the smallest, and has no needless cap or bits, stop at the design that's written, and the others start from the one that's read. The comparison above the listing is only tested too.
 - That the widths of the winner's entries are whole words, as `--word` asks.
 - That a run with `--outputs` picks the same design as a run without it.
+- That `--max` changes nothing but the cap, `y_bits` and the outputs above it. The search is never told of it, and test/reproduce.py compares each of its cases with and without it.
 - That the slope gives good corrections. test/smallest.sh compares the sizes with recorded ones, at up to 20 input bits.
 - Which of several designs with the same size wins. The search is compared with one that fits every split, at up to 10 input bits with two tables, and 5 with four, and on nine curves with 5.
 - That a design is always found, and passes the check. The tests ask for every function and pair of widths up to 8 input bits, and some wider ones. slow/every_width.sh asks for them all. For curves, there are the ones in test/reproduce.py.
