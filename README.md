@@ -110,29 +110,34 @@ The listing gives the widths that you need. For `sin 8 8` it says `sum_bits=10 y
 The input's top bits index the coarse table. The rest are cut into groups, each with a correction table, and the lowest may be ignored. A correction table has a row for each value of some of the top bits, and stores only half of each row, as the other half mirrors it. The search covers every such split, with 0 to 7 guard bits. Corrections come from the function's slope, which for a curve is taken from its values, and coarse entries are then solved for exactly.
 
 ## What's proved and what's tested
-**Checked on every run.** Before anything is printed, the listing is read back from its text. Its sizes are checked against its entries, and its output at every input against an exact integer reference, both before and after the cap. Each output has to be below any limit and no higher than any `--max`, and each sum and output has to fit in its printed width. If any of that failed, the program would panic and print no tables.
+**Checked on every run.** Before anything is printed, the listing is read back from its text, and its tables are tried on every input. If any of these rules were broken, the program would panic and print no tables. It's proved that this check can't be skipped, and that whatever passes it keeps these rules.
+- Every output is less than one unit from the true value, both before and after the cap.
+- No output is above `--max`, and none of `sin`, `log2`, `exp2` or a curve reaches its limit.
+- A curve's outputs need no more bits than its values, and none is negative unless a value is.
+- Every finished sum fits in `sum_bits` bits, and every output in `y_bits`, signed or not as the listing says.
+- Each table has as many entries as its split calls for, and each entry fits in its width.
 
-**Proved,** for runs that end without a panic.
-- That check can't be skipped or fooled. If a listing is made, its tables, as the program reads and adds them, are less than one unit from the true value at every input, both before and after the cap. For `log2`, `exp2` and `sin`, the proof takes it as given that their 61-bit series are off by less than 20 in the last place, and are exact at the first input. For a curve, it goes by the outputs that each value was found to allow when it was read.
-- Once a curve's value has been read as an exact fraction, the outputs that it allows are just those that are less than one unit from it.
-- The checked outputs are the ones that those tables and their cap give, and the check finds fault only with an output that's wrong or a width that's too narrow.
-- No output of `sin`, `log2`, `exp2` or a curve reaches its limit, and no output is above `--max`. Every finished sum fits in `sum_bits` bits, and every output in `y_bits`, signed or not as the listing says. These are by way of the check.
-- A curve's outputs need no more bits than its values, and none is negative unless a value is. This too is by way of the check. Its limit is the least that will do, and the winner is signed just when a value is below zero.
-- A `--max` is found too low just when some input has no output that keeps to it and is within one unit. No listing is made for such a one.
-- The winner gets a cap just when it would reach the limit or go above `--max`, and the cap is the highest output that does neither. Neither of its two widths has a bit to spare.
-- Each of those tables has as many entries as its split calls for, and each entry fits in its width. This too is by way of the check.
-- The winner is the smallest, at every width and for every `--tables` and `--word`, with or without `--max`. Take any split of the kind above, with the corrections that the slope gives it and any coarse table at all. If that keeps to your `--tables` and `--word`, and is right on every input with no cap, it's no smaller than the winner. Other corrections might do better, and the proof says nothing of them.
-- Apart from `--help`, a run that exits with 0 has printed all of that listing and nothing else, for the function and widths that it read from the command line, and any curve that it read. With `--outputs`, it has printed each input and its checked output, in order.
+**Also proved,** for runs that end without a panic.
+- The winner is as small as any [design that's tried](#whats-tried) and passes, within your `--tables` and `--word`. A design passes if it's within one unit with no cap. The proof covers every split and any coarse table, but only the corrections that the slope gives. Other corrections might do better.
+- The winner gets a cap just when it would reach the limit or go above `--max`, and the cap is the highest output that does neither.
+- Neither `sum_bits` nor `y_bits` has a bit to spare.
+- A curve's limit is the least that will do, and the winner is signed just when a value is below zero.
+- A `--max` is found too low just when some input has no output that keeps to it and is within one unit. No tables are printed then.
+- Rounding a curve's value down and up gives just the outputs that are less than one unit from it.
+- Trying a listing's tables on every input finds fault only with a wrong output, or a width that's too narrow.
+- Apart from `--help`, a run that exits with 0 has printed the whole checked listing and nothing else, for the function and widths that it read. With `--outputs`, it has printed each input in order, with the output that the checked tables and cap give.
 - Only `curve` reads standard input.
 
-The claims that say so are on `report` and `main` in src/main.stet, and in src/check.stet, src/recipe.stet, src/target.stet, src/curve.stet and src/number.stet.
+**The check and the proofs both trust the true values.** For `recip`, `sqrt`, `rsqrt` and `cbrt`, those are proved exact. For `log2`, `exp2` and `sin` they come from 61-bit series, and for a curve from reading your text. Both of those are only tested, so the check wouldn't notice a fault in them.
+
+The proved claims are on `report` and `main` in src/main.stet, and in src/check.stet, src/recipe.stet, src/target.stet, src/curve.stet and src/number.stet.
 
 **Only tested.**
-- That the series are that close. Each is compared, at all 2^20 inputs, with a 128-bit value that's worked out another way.
-- Reading a curve: which lines are refused, what fraction a value's text stands for, that each value goes to its own input, and whether the curve falls. test/reproduce.py compares the outputs of over 200 curves with its own exact reading of their values.
+- That the series are exact at the first input, and elsewhere off by less than 20 in the last place. Each is compared, at all 2^20 inputs, with a 128-bit value that's worked out another way.
+- Reading a curve: which lines are refused, what number a value's text stands for, that it's scaled by your OUTPUT_BITS, that each value goes to its own input, and whether the curve falls. test/reproduce.py compares the outputs of over 200 curves with its own exact reading of their values.
 - That the listing's words are true. test/reproduce.py runs the printed recipe itself, with its English phrases put into Python. It compares the results with `--outputs`, and with its own values of the printed formula.
 - That a sum which wraps along the way gives the same outputs. test/reproduce.py also runs the recipe with a sum of just `sum_bits` bits, and a result of `y_bits`.
-- Writing the winner as text, and reading it back. The proofs that it's the smallest, and has no needless cap or bits, stop at the design that's written, and the others start from the one that's read. The comparison above the listing is only tested too.
+- Writing the winner as text, and reading it back. The proofs that it's the smallest, and has no needless cap or bits, are about the winner before it's written. The check is of what's read back. The comparison above the listing is only tested too.
 - That the widths of the winner's entries are whole words, as `--word` asks.
 - That a run with `--outputs` picks the same design as a run without it.
 - That `--max` changes nothing but the cap, `y_bits` and the outputs above it. The search is never told of it, and test/reproduce.py compares each of its cases with and without it.
