@@ -20,8 +20,8 @@ const recipe_steps = """
   #     column = (i >> shift) & (half + half - 1)
   #     t = table[row + column - half] if column >= half else ~table[row + half - 1 - column]
   #     sum = sum + t if corrections are added, or sum - t if they're subtracted
-  #   y = sum >> guard_bits
-  #   y = min(y, cap) if there is a cap
+  #   y = sum >> guard_bits if there is no cap
+  #   y = min(sum >> guard_bits, cap) if there is a cap
   # sum may be unsigned, with sum_bits bits, and wrap along the way. y fits in y_bits bits.
   """
 
@@ -866,5 +866,75 @@ test "a --max that no output goes above changes nothing" with scenarios {
   with_tool(() => {
     expect run_command("sin 8 8 --max {each(255, 256, 1000)}") == run_command("sin 8 8")
     expect run_command("recip 6 6 --tables 2 --max 64") == run_command("recip 6 6 --tables 2")
+  })
+}
+
+test "the recipe never puts a number that's above the cap in y" with scenarios {
+  with_tool(() => {
+    stdout = """
+      # The smallest design for each number of tables that saves memory. The last is chosen.
+      # tables      bits  saving  split of the input, from its top bit
+      #      1       128    1.0x  5 coarse + 1 ignored
+      #      2        40    3.2x  3 coarse + 3 in 2 rows
+      #      3        30    4.3x  2 coarse + 1 in 4 rows + 2 in 1 row + 1 ignored
+
+      # y / 2^4 is sin(x pi / 2), where x = 0 + i / 2^6. Sizes are in bits.
+      {recipe_steps}
+
+      function=sin input_bits=6 output_bits=4
+      guard_bits=1 offset=7 corrections=added
+      sum_bits=6 y_bits=4 cap=15
+
+      coarse index_bits=2 entries=4 width=5 size=20
+         0, 12, 20, 25,
+
+      correction row_bits=2 group_bits=1 shift=3 entries=4 width=2 size=8
+        3, 2, 1, 0,
+
+      correction row_bits=0 group_bits=2 shift=1 entries=2 width=1 size=2
+        0, 1,
+
+      total size=30
+
+      """
+
+    expect run_command("sin 6 4") == CommandResult { stdout }
+  })
+}
+
+const signed_peak = """
+  -100.00 -88.47 -76.97 -65.54 -54.18 -42.95 -31.86 -20.95 -10.24 0.23 10.45 20.39 30.02 39.32 48.25
+  56.81 64.96 72.69 79.98 86.81 93.15 99.00 104.34 109.15 113.43 117.16 120.33 122.94 124.98 126.43
+  127.31 127.60
+  """
+
+test "nor does a signed one" with scenarios {
+  with_tool(() => {
+    stdout = """
+      # The smallest design for each number of tables that saves memory. The last is chosen.
+      # tables      bits  saving  split of the input, from its top bit
+      #      1       256    1.0x  5 coarse
+      #      2       144    1.8x  3 coarse + 2 in 8 rows
+
+      # y / 2^0 is the curve's value at input i. Sizes are in bits.
+      {signed_steps}
+
+      function=curve input_bits=5 output_bits=0
+      guard_bits=0 offset=-82 corrections=added
+      sum_bits=9 y_bits=8 cap=127 signed=yes
+
+      coarse index_bits=3 entries=8 width=8 size=64
+          0,  45,  88, 126, 158, 184, 201, 209,
+
+      correction row_bits=3 group_bits=2 shift=0 entries=16 width=5 size=80
+         5, 17,  5, 16,  5, 15,  4, 13,
+         3, 10,  2,  8,  1,  4,  0,  1,
+
+      total size=144
+
+      """
+
+    expect run_command("curve 5 0 --tables 2", one_to_a_line(signed_peak))
+      == CommandResult { stdout }
   })
 }
