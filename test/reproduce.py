@@ -3,10 +3,10 @@
 
 The recipe's own lines are run as Python, and the true values are those of the formula above it, or a
 curve's as they were written. For each case, the outputs have to be those that the program checked,
-less than one unit from the true values, and within any limit. They have to be the same with a sum
-that wraps at its printed width. The sizes, widths and cap have to be true too. Each case is
-then run with --max at its highest output, and at one and two units less. Nothing here is shared with
-the program. Cases that are given as arguments replace those below.
+less than one unit from the true values, and within any limit. They have to be the same when sum
+and y wrap at their printed widths on every line. The sizes, widths and cap have to be true too. Each
+case is then run with --max at its highest output, and at one and two units less. Nothing here is
+shared with the program. Cases that are given as arguments replace those below.
 """
 import math
 import os
@@ -170,15 +170,15 @@ def parse(listing):
 def follow(recipe, heading, coarse, corrections, is_narrow):
     """Returns the function that the recipe describes, which gives the finished sum and the output.
 
-    It sees only what the listing has. A narrow one keeps both in numbers of their widths.
+    It sees only what the listing has. A narrow one keeps both in numbers of their widths, at every
+    line that sets them.
     """
     source = "".join(line.removeprefix("# ") + "\n" for line in recipe)
     for english, python in PHRASES.items():
         source = source.replace(english, python)
     if is_narrow:
-        source, count = re.subn(r" sum = (.+)", r" sum = wrap(\1, sum_bits, is_signed)", source)
-        assert count == 2
-        source = source.replace("return sum, y", "return sum, wrap(y, y_bits, is_signed)")
+        source, count = re.subn(r" (sum|y) = (.+)", r" \1 = wrap(\2, \1_bits, is_signed)", source)
+        assert count == 4
     names = {
         **heading,
         "wrap": wrap,
