@@ -5,7 +5,7 @@
 
 ## Rules that must always hold
 1. Every output of a design that I'm given is less than one unit from the true value, on every input. So a true value that's a whole number of units comes out exactly. A curve's true values are exactly what's written.
-2. The printed listing alone gives exactly the outputs that were checked, also when the sum has just `sum_bits` bits and wraps, and the result is kept in `y_bits` bits. Both are in two's complement if the listing says `signed=yes`, and otherwise unsigned.
+2. The printed listing alone gives exactly the outputs that were checked, also when I follow its recipe line by line, and keep sum in `sum_bits` bits and y in `y_bits` bits at every step. The sum may wrap. Both are in two's complement if the listing says `signed=yes`, and otherwise unsigned.
 3. No design that was tried, and passes, is smaller than the one that I'm given.
 4. The printed sizes are true: each table has that many entries, and each entry fits in its width. No entry is negative.
 5. I get a design for every function and pair of widths in range, and for every curve that's accepted, with any `--max` that rule 1 allows. An input of over twenty bits is refused.

@@ -103,7 +103,7 @@ The listing gives the widths that you need. For `sin 8 8` it says `sum_bits=10 y
 - Both may be unsigned, unless the line ends with `signed=yes`, as it does for a curve that has any value below zero. Then both widths are in two's complement, and `>>` has to round down. The offset may be negative, but entries never are, so don't extend an entry's sign.
 - No output of `sin` or `log2` reaches 2^OUTPUT_BITS, and none of `exp2` reaches twice that. A curve's limit is the least of 1, 2, 4, 8, … units such that every value is below it, and none is below its negative. The same then goes for its outputs, so a curve from 0 to 255.4 units never gives 256, and one from -128 to 127.5 fits in a signed byte.
 - If the tables would reach the limit or go above `--max` at some input, `cap` is the highest output that does neither, and the recipe ends with one comparison. Otherwise it's `none`. `recip`, `sqrt`, `rsqrt` and `cbrt` have no limit, so only `--max` gives them a cap.
-- **Apply the cap before you narrow the result to `y_bits`.** Until then, `sin 8 8` can have 256, which is 0 in a byte.
+- **The recipe applies the cap before the result goes into `y`,** so keep that order. Until then, `sin 8 8` can have 256, which is 0 in a byte.
 - **Outputs may step backward by one unit,** since each can be rounded either way and the least memory comes first. `sqrt 8 8` gives 314 at input 127 and 313 at 128. That could upset a control loop, or a search over the outputs.
 
 ## What's tried
@@ -136,7 +136,7 @@ The proved claims are on `report` and `main` in src/main.stet, and in src/check.
 - That the series are exact at the first input, and elsewhere off by less than 20 in the last place. Each is compared, at all 2^20 inputs, with a 128-bit value that's worked out another way.
 - Reading a curve: which lines are refused, what number a value's text stands for, that it's scaled by your OUTPUT_BITS, that each value goes to its own input, and whether the curve falls. test/reproduce.py compares the outputs of over 200 curves with its own exact reading of their values.
 - That the listing's words are true. test/reproduce.py runs the printed recipe itself, with its English phrases put into Python. It compares the results with `--outputs`, and with its own values of the printed formula.
-- That a sum which wraps along the way gives the same outputs. test/reproduce.py also runs the recipe with a sum of just `sum_bits` bits, and a result of `y_bits`.
+- That the printed widths are enough at every step, though the sum may wrap along the way. test/reproduce.py also runs the recipe with `sum` cut to `sum_bits` bits, and `y` to `y_bits`, at every line.
 - Writing the winner as text, and reading it back. The proofs that it's the smallest, and has no needless cap or bits, are about the winner before it's written. The check is of what's read back. The comparison above the listing is only tested too.
 - That the widths of the winner's entries are whole words, as `--word` asks.
 - That a run with `--outputs` picks the same design as a run without it.

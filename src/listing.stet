@@ -20,7 +20,8 @@ pub fn Heading.of(target: Target) -> Heading {
   }
 }
 
-// This has to say what `Recipe.output` does.
+// This has to say what `Recipe.output` does. y has only `y_bits` bits, which are counted after the
+// cap, so no line may put an uncapped result in it.
 const steps = """
   # To work out y from i, where ~t is -t - 1:
   #   sum = offset + coarse[i >> (input_bits - index_bits)]
@@ -30,8 +31,8 @@ const steps = """
   #     column = (i >> shift) & (half + half - 1)
   #     t = table[row + column - half] if column >= half else ~table[row + half - 1 - column]
   #     sum = sum + t if corrections are added, or sum - t if they're subtracted
-  #   y = sum >> guard_bits
-  #   y = min(y, cap) if there is a cap
+  #   y = sum >> guard_bits if there is no cap
+  #   y = min(sum >> guard_bits, cap) if there is a cap
   """
 
 table widths_note(is_signed: Bool) -> Str {

@@ -108,7 +108,8 @@ PHRASES = {
     "for each correction table:": "for row_bits, group_bits, shift, table in correction_tables:",
     "if corrections are added, or": "if corrections == 'added' else",
     "if they're subtracted": "if corrections == 'subtracted' else None",
-    "if there is a cap": "if cap != 'none' else y",
+    "if there is no cap": "if cap == 'none'",
+    "if there is a cap": "if cap != 'none'",
     "sum may be unsigned, with sum_bits bits, and wrap along the way.": "  return sum, y",
     "y fits in y_bits bits.": "",
     SIGNED: "  return sum, y",
@@ -176,6 +177,7 @@ def follow(recipe, heading, coarse, corrections, is_narrow):
     source = "".join(line.removeprefix("# ") + "\n" for line in recipe)
     for english, python in PHRASES.items():
         source = source.replace(english, python)
+    source = re.sub(r"(y = .+) (if cap .+)", r"\2: \1", source)  # Python puts the condition first.
     if is_narrow:
         source, count = re.subn(r" (sum|y) = (.+)", r" \1 = wrap(\2, \1_bits, is_signed)", source)
         assert count == 4
