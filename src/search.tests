@@ -162,3 +162,29 @@ test "the size of a curve's correction table is known before it's filled in" {
     }
   }
 }
+
+// The splits that are kept multiply with each group. If one that's doomed by a corner is kept, so
+// are millions that add to it. The answer is still right, but takes minutes and many GB.
+test "a split whose cell has a sharp corner gets no third group, wherever the corner is" (
+  corner: u8,
+  gentle_slope: u8,
+  extra_slope: u8,
+  is_steep_first: Bool,
+  is_falling: Bool,
+) {
+  // The slopes are in tenths of a unit, and at least five units apart.
+  steep_slope = Int(gentle_slope) + 50 + Int(extra_slope)
+  values = List.filled_by(256, input => {
+    run = input - Int(corner)
+    rise = run * if (run < 0) == is_steep_first { steep_slope } else { Int(gentle_slope) }
+    "{if is_falling { -rise } else { rise }}e-1"
+  })
+
+  target = curve_target(values)
+  samples = Samples(target)
+  clashes = Clashes()
+  for split in every_split(target, 2) {
+    cell_size = 1 << split.cell_bits()
+    if 0 < Int(corner) % cell_size < cell_size - 1 { expect not samples.may_fit(split, clashes) }
+  }
+}
