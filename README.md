@@ -87,6 +87,8 @@ Anything else is refused, with a message that names the first line at fault, or 
 
 With the default tables, 2^20 values usually take a few seconds and up to 300 MB. The worst that we've found is a straight line with a ripple that repeats every few inputs, at 20 seconds and 3 GB. Each further table can multiply both, most of all for a curve that's nearly straight, so raise `--tables` one at a time.
 
+A ramp that levels off near either end takes a few seconds and a few hundred MB at most, with any `--tables`. Two kinds count as nearly straight, and can still take minutes and several GB with many tables. One is a ramp that loses less than three units by leveling off. The other has its corner at a round fraction of the inputs, such as 3/4 or 31/32, so that its tables follow two straight lines.
+
 ## A highest output of your own
 A value of 999.7 may come out as 999 or 1000. If your range ends at 999, say so with `--max 999`, and no output will be above it. It works for every function and for curves. Y is a whole number of output units, less than 2^40 from zero, and may be zero or negative.
 
@@ -144,5 +146,5 @@ The proved claims are on `report` and `main` in src/main.stet, and in src/check.
 - That the slope gives good corrections. test/smallest.sh compares the sizes with recorded ones, at up to 20 input bits.
 - Which of several designs with the same size wins. The search is compared with one that fits every split, at up to 10 input bits with two tables, and 5 with four, and on nine curves with 5.
 - That a design is always found, and passes the check. The tests ask for every function and pair of widths up to 8 input bits, and some wider ones. slow/every_width.sh asks for them all. For curves, there are the ones in test/reproduce.py.
-- How long a run takes. test/many_tables.sh allows every number of tables in one hard case, and slow/all_tables.sh in many. test/long_curves.py gives a minute each to eight awkward curves of 2^20 values.
+- How long a run takes. test/many_tables.sh allows every number of tables in one hard case, and slow/all_tables.sh in many. test/long_curves.py gives a minute each to eight awkward curves of 2^20 values, and test/ramps.py half a minute each to ramps that level off, most with 21 tables. Memory is only measured by hand.
 - Reading the command line, and the exit codes.

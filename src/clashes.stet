@@ -1,9 +1,9 @@
 // Rules splits out quickly, by remembering where others failed.
 //
-// A curve may be hard to follow in just one place, such as a corner, and going through the cells to
-// reach that would take far too long for each of millions of splits. But the two inputs that ruled
-// one split out usually rule out the next. They're only a guess at where to look, so they make no
-// difference to which design wins.
+// A split may fail in just one place, far from the cell that bends most, and going through the
+// cells to reach that would take far too long for each of millions of splits. But the two inputs
+// that ruled one split out usually rule out the next. They're only a guess at where to look, so
+// they make no difference to which design wins.
 part of fit
 
 // More would cost more time than they save.

@@ -6,7 +6,7 @@
 //
 // An input's tail is the value of its ignored bits, which are the ones below the split's groups.
 import parallel
-import ./design { Design, Group, GuardBits, Split, Table, WordBits }
+import ./design { BitCount, Design, Group, GuardBits, Split, Table, WordBits }
 import ./target { Reference, Target, has_no_gaps, is_within_one_unit, max_input_bits }
 
 part clashes, proofs/fit
@@ -21,6 +21,7 @@ pub type Samples {
   references: List<Reference>,
   estimates: List<F64>,
   steepest_rows: Map<Group, Int> = Map(),  // only for a curve
+  sharpest_cells: List<Int> = [],          // only for a curve, by the number of coarse bits
 }
   claim @references.size == 1 << @target.input_bits
 
@@ -40,7 +41,11 @@ pub fn Samples.new(target: Target, word_bits: WordBits = 1) -> Samples {
     estimates: parallel.filled_by(target.input_count(), input => target.estimate(input)),
   }
 
-  if target.function is :curve { samples.steepest_rows = samples.find_steepest_rows() }
+  if target.function is :curve {
+    samples.steepest_rows = samples.find_steepest_rows()
+    samples.sharpest_cells =
+      List.filled_by(target.input_bits + 1, coarse_bits => samples.find_sharpest_cell(coarse_bits))
+  }
 
   prove every design: Design {
     if samples.is_tried(design) and design.is_right_for(target) { samples.is_rival(design) }
@@ -312,10 +317,36 @@ fn Samples.find_steepest_rows(self) -> Map<Group, Int> {
   rows
 }
 
-// Cells are tried from the end where a formula bends most, since a split that's going to fail
-// usually fails there. For a curve, the clashes find such places.
+// Cells are tried from the one that bends most, since a split that's going to fail usually fails
+// there. The cells that share its top bits, and so its rows, come next.
 fn Samples.cell_at(self, split: Split, step: Int) -> Int {
-  if @target.function.bends_most_at_end { (1 << split.coarse_bits) - 1 - step } else { step }
+  @sharpest_cell(split.coarse_bits) ^ step
+}
+
+// A formula bends most at one of its ends, but a curve may bend most anywhere.
+fn Samples.sharpest_cell(self, coarse_bits: BitCount) -> Int {
+  claim 0 <= result < 1 << coarse_bits
+
+  last = (1 << coarse_bits) - 1
+  if @target.function is not :curve {
+    return if @target.function.bends_most_at_end { last } else { 0 }
+  }
+
+  cell = @sharpest_cells[coarse_bits]
+  if cell < 0 or cell > last { panic("it's one of the split's cells") }
+  cell
+}
+
+// Returns the cell whose middle is furthest from the line between its ends. A corner shows in that
+// however near it is to one of those ends.
+fn Samples.find_sharpest_cell(self, coarse_bits: BitCount) -> Int {
+  size = 1 << (@target.input_bits - coarse_bits)
+  bends = List.filled_by(1 << coarse_bits, cell => {
+    values = @estimates[cell * size..(cell + 1) * size]
+    ((values[0] + values[size - 1]) - (values[(size - 1) / 2] + values[size / 2])).abs()
+  })
+
+  bends.find_max_by(bend => bend) else panic("a split has a cell")
 }
 
 fn Samples.width_for(self, largest_entry: Int) -> Int {
@@ -377,7 +408,6 @@ fn Samples.coarse_ranges(self, split: Split) -> List<Range>? {
     }
   }
 
-  is_backward = @target.function.bends_most_at_end
   count = 1 << split.coarse_bits
   last_tail = (1 << split.ignored_bits()) - 1
   var ranges = List<Range>(), sums = List<Int>()
@@ -385,7 +415,7 @@ fn Samples.coarse_ranges(self, split: Split) -> List<Range>? {
     invariant every rival: Design {
       if @is_rival(rival) and rival.split == split {
         every at, range in ranges {
-          range.low <= base_of(rival, if is_backward { count - 1 - at } else { at }) <= range.high
+          range.low <= base_of(rival, @cell_at(split, at)) <= range.high
         }
       }
     }
@@ -403,8 +433,8 @@ fn Samples.coarse_ranges(self, split: Split) -> List<Range>? {
     ranges.push(try @coarse_range(split, cell, sums, 0, last_tail))
   }
 
-  if is_backward { ranges.reverse() }
-  ranges
+  // `cell_at` is its own inverse.
+  List.filled_by(count, cell => ranges[@cell_at(split, cell)])
 }
 
 // Returns the coarse entries that suit the cell's inputs whose tails are from `first_tail` to
