@@ -362,6 +362,8 @@ test "only a curve may have no output bits" with scenarios {
   })
 }
 
+const expected_a_value = "expected a value, such as -40, 0.5 or 5.07e-06"
+
 test "a curve that's at fault is refused, with the line and what's wrong" with scenarios {
   (arguments, input, message) = each(
     (
@@ -379,7 +381,10 @@ test "a curve that's at fault is refused, with the line and what's wrong" with s
       "0\n255.9\n256\n300\n",
       "line 3: in output units, a value has to be less than 2^40 from zero",
     ),
-    ("curve 1 0", "\u{feff}0\n1\n", "line 1: expected a value, such as -40, 0.5 or 5.07e-06"),
+    ("curve 1 0", "\u{feff}\u{feff}0\n1\n", "line 1: {expected_a_value}"),
+    ("curve 2 0", "\u{feff}\n1\n\u{feff}2\n3\n4\n", "line 3: {expected_a_value}"),
+    ("curve 1 0", " \u{feff}0\n1\n", "line 1: {expected_a_value}"),
+    ("curve 1 0", "\n\u{feff}0\n1\n", "line 2: {expected_a_value}"),
     ("curve 2 0 --outputs", "1\n2\n3\n", "too few values: found 3, but needed 4"),
   )
 
@@ -604,10 +609,11 @@ test "a curve gets a design even if whole words make an entry wider than 64 bits
   })
 }
 
+const sensor = "52.0 46.5 41.7 37.3 33.2 29.3 25.6 21.9 18.3 14.8 11.1 7.4 3.4 -0.8 -5.5 -10.8"
+
 test "prints README.md's curve" with scenarios {
   with_tool(() => {
-    values = "52.0 46.5 41.7 37.3 33.2 29.3 25.6 21.9 18.3 14.8 11.1 7.4 3.4 -0.8 -5.5 -10.8"
-    expect run_command("curve 4 0", "# degrees Celsius\n" + one_to_a_line(values)).stdout
+    expect run_command("curve 4 0", "# degrees Celsius\n" + one_to_a_line(sensor)).stdout
       .ends_with("""
         function=curve input_bits=4 output_bits=0
         guard_bits=0 offset=-4 corrections=subtracted
@@ -622,6 +628,30 @@ test "prints README.md's curve" with scenarios {
         total size=48
 
         """)
+  })
+}
+
+test "a spreadsheet's export may begin with a byte-order mark" with scenarios {
+  with_tool(() => {
+    expect run_command("curve 4 0", "\u{feff}" + one_to_a_line(sensor, "\r\n"))
+      == CommandResult { stdout: run_command("curve 4 0", one_to_a_line(sensor)).stdout }
+    expect run_command("curve 2 0 --outputs", "\u{feff}# gain\r\n0\r\n3\r\n7\r\n12")
+      == CommandResult { stdout: "0 0\n1 3\n2 7\n3 12\n" }
+  })
+}
+
+test "UTF-16 is refused, with advice to save the file as UTF-8" with scenarios {
+  input: List<u8> = each(
+    [0xff, 0xfe, '0', 0, '\n', 0, '1', 0, '\n', 0],
+    [0xfe, 0xff, 0, '0', 0, '\n', 0, '1', 0, '\n'],
+    [0xff, 0xfe],
+  )
+
+  with_tool(() => {
+    expect run_command("curve 1 0", input) == CommandResult {
+      exit_code: 2,
+      stderr: "smalltables: line 1: this is UTF-16, so save the file as UTF-8\n",
+    }
   })
 }
 
