@@ -640,6 +640,30 @@ test "a spreadsheet's export may begin with a byte-order mark" with scenarios {
   })
 }
 
+type Line = value | padded_value | longest_value | overlong_value | blank | comment | word
+type FewLines = List<Line> where it.size <= 4
+
+fn Line.text(self) -> Text {
+  match self {
+    :value => "1.5\n"
+    :padded_value => " \t2 \r\n"
+    :longest_value => "1.{"0".repeat(98)}\n"
+    :overlong_value => "1.{"0".repeat(99)}\n"
+    :blank => "\r\n"
+    :comment => "# \u{feff}gain\n"
+    :word => "gain\n"
+  }
+}
+
+test "whatever follows a byte-order mark is read or refused just as it is without one" (
+  lines: FewLines,
+) with scenarios {
+  input = lines.map(line => line.text()).join("")
+  with_tool(() => {
+    expect run_command("curve 1 0", "\u{feff}" + input) == run_command("curve 1 0", input)
+  })
+}
+
 test "UTF-16 is refused, with advice to save the file as UTF-8" with scenarios {
   input: List<u8> = each(
     [0xff, 0xfe, '0', 0, '\n', 0, '1', 0, '\n', 0],
