@@ -29,7 +29,7 @@
 - The comparison leaves out a number of tables that saves nothing over fewer.
 - A word is at most 32 bits, though an entry may take several.
 - Only `curve` reads standard input, and it stops at the first line at fault. Input that can't be read exits with 2 as well.
-- Only a line feed ends a line. A comment may hold any bytes, but a byte-order mark isn't skipped, and nor is a comment that follows a value.
+- Only a line feed ends a line. A comment may hold any bytes, but one that follows a value isn't skipped.
 - A curve falls if its last value is below its first, however slightly. Then its corrections are subtracted.
 - A curve is signed if any value is below zero, however slightly, even if no output is.
 - A signed width is at least one bit. An unsigned one is 0 if its number is always zero.

@@ -80,6 +80,7 @@ That prints:
 - It means exactly what's written, so `0.99999999999999999999` is below 1.
 - The values may rise or fall, but not both, however slightly. Equal neighbors are fine.
 - Spaces, tabs and carriage returns around a line are ignored. Blank lines, and lines that begin with `#`, are skipped.
+- One UTF-8 byte-order mark at the very start is skipped, as a spreadsheet's export may have one. A file in UTF-16 has to be saved as UTF-8 first.
 
 Anything else is refused, with a message that names the first line at fault, or says how many values were found and needed.
 

@@ -6,6 +6,10 @@ const max_value_bits = 40
 
 const padding = ascii_set(" \t\r")
 
+// The byte-order marks that a file may begin with.
+const utf8_mark = "\u{feff}"
+const utf16_marks: List<List<u8>> = [[0xff, 0xfe], [0xfe, 0xff]]
+
 // The values only rise or only fall, which the search relies on.
 pub type Curve {
   pub readonly values: List<Value>,
@@ -49,6 +53,7 @@ pub fn magnitude_bits(number: Int) -> Int {
 }
 
 pub table Fault | message: LogLine {
+  utf16         | "this is UTF-16, so save the file as UTF-8"
   too_long      | "a value has at most 100 characters"
   not_a_value   | "expected a value, such as -40, 0.5 or 5.07e-06"
   too_large     | "in output units, a value has to be less than 2^40 from zero"
@@ -82,7 +87,13 @@ pub fn Reader.new(needed: Size, output_bits: Size) -> Reader { Reader { needed, 
 
 pub fn Reader.add_line(edit self, line: [u8]) {
   @line_number += 1
-  written = line.trim_chars(padding)
+  is_first = @line_number == 1
+  if is_first and utf16_marks.any(mark => line.starts_with(mark)) {
+    fail BadLine { line_number: 1, fault: :utf16 }
+  }
+
+  unmarked = if is_first { line.strip_prefix(utf8_mark) else line } else { line }
+  written = unmarked.trim_chars(padding)
   if written.is_empty() or written.starts_with("#") { return }
   @add_value(written) catch fault { fail BadLine { line_number: @line_number, fault } }
 }

@@ -33,6 +33,10 @@ test "a line that isn't UTF-8 isn't a value" {
   expect read(['1', 0xb0]) fails BadLine { line_number: 1, fault: :not_a_value }
 }
 
+test "only the first line is taken for UTF-16" {
+  expect read(['1', '\n', 0xff, 0xfe]) fails BadLine { line_number: 2, fault: :not_a_value }
+}
+
 test "there's exactly one value for each input" {
   expect read("1\n2\n\n3\n4\n5\n") fails BadLine { line_number: 6, fault: :surplus }
   expect read("1\n2\n# 3\n4\n") fails TooFewValues { found: 3, needed: 4 }

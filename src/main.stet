@@ -132,7 +132,8 @@ fn report(target: Target, options: Options) -> Text {
   if options.outputs { outputs_text(outputs) } else { text }
 }
 
-// Reads as far as the first line at fault. `each_line` would let a byte-order mark through.
+// Reads as far as the first line at fault. The reader skips one byte-order mark, and `each_line`
+// would skip another.
 fn read_curve(options: Options) -> Curve {
   var input = io.stdin(), reader = curve.Reader(1 << options.input_bits, options.output_bits)
   while input.read_until('\n') is some(line) { reader.add_line(line) }
