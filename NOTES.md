@@ -2,7 +2,6 @@
 
 ## Open questions about the spec
 - A ramp that levels off has to be quick with any `--tables`, but a straight line, with or without a ripple, may be slow. I count two kinds of ramp as straight lines, and they can still be slow: one that loses less than three units by leveling off, and one whose corner is at a multiple of 1/32 of the inputs. For example, `1.91 * min(i, 2^20 - 2)` takes 10 seconds and 2 GB with `--tables 21`. Is that acceptable?
-- The ticket for `--max` doesn't say which Y "can't be used". I take it to include a Y that's a unit or more below some true value, since a cap there would break rule 1. So `--max` can't cut the top off a curve. Is that wanted? Until then, cut the values off and give them to `curve`.
 
 ## Rules that must always hold
 1. Every output of a design that I'm given is less than one unit from the true value, on every input. So a true value that's a whole number of units comes out exactly. A curve's true values are exactly what's written.

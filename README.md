@@ -81,6 +81,7 @@ That prints:
 - The values may rise or fall, but not both, however slightly. Equal neighbors are fine.
 - Spaces, tabs and carriage returns around a line are ignored. Blank lines, and lines that begin with `#`, are skipped.
 - One UTF-8 byte-order mark at the very start is skipped, as a spreadsheet's export may have one. A file in UTF-16 has to be saved as UTF-8 first.
+- The last line needn't end in a line feed. So a file that's cut short inside its last value can't be noticed, if what's left is still a good value.
 
 Anything else is refused, with a message that names the first line at fault, or says how many values were found and needed.
 
@@ -108,6 +109,7 @@ The listing gives the widths that you need. For `sin 8 8` it says `sum_bits=10 y
 - If the tables would reach the limit or go above `--max` at some input, `cap` is the highest output that does neither, and the recipe ends with one comparison. Otherwise it's `none`. `recip`, `sqrt`, `rsqrt` and `cbrt` have no limit, so only `--max` gives them a cap.
 - **The recipe applies the cap before the result goes into `y`,** so keep that order. Until then, `sin 8 8` can have 256, which is 0 in a byte.
 - **Outputs may step backward by one unit,** since each can be rounded either way and the least memory comes first. `sqrt 8 8` gives 314 at input 127 and 313 at 128. That could upset a control loop, or a search over the outputs.
+- **Outputs may flicker by a unit where a curve is flat,** for the same reason. A curve that levels off at 200.5 may go back and forth between 200 and 201. One that levels off at a whole number of units stays there.
 
 ## What's tried
 The input's top bits index the coarse table. The rest are cut into groups, each with a correction table, and the lowest may be ignored. A correction table has a row for each value of some of the top bits, and stores only half of each row, as the other half mirrors it. The search covers every such split, with 0 to 7 guard bits. Corrections come from the function's slope, which for a curve is taken from its values, and coarse entries are then solved for exactly.
@@ -137,7 +139,7 @@ The proved claims are on `report` and `main` in src/main.stet, and in src/check.
 
 **Only tested.**
 - That the series are exact at the first input, and elsewhere off by less than 20 in the last place. Each is compared, at all 2^20 inputs, with a 128-bit value that's worked out another way.
-- Reading a curve: which lines are refused, what number a value's text stands for, that it's scaled by your OUTPUT_BITS, that each value goes to its own input, and whether the curve falls. test/reproduce.py compares the outputs of over 200 curves with its own exact reading of their values.
+- Reading a curve: which lines are refused, that a byte-order mark is skipped, what number a value's text stands for, that it's scaled by your OUTPUT_BITS, that each value goes to its own input, and whether the curve falls. test/reproduce.py compares the outputs of over 200 curves with its own exact reading of their values.
 - That the listing's words are true. test/reproduce.py runs the printed recipe itself, with its English phrases put into Python. It compares the results with `--outputs`, and with its own values of the printed formula.
 - That the printed widths are enough at every step, though the sum may wrap along the way. test/reproduce.py also runs the recipe with `sum` cut to `sum_bits` bits, and `y` to `y_bits`, at every line.
 - Writing the winner as text, and reading it back. The proofs that it's the smallest, and has no needless cap or bits, are about the winner before it's written. The check is of what's read back. The comparison above the listing is only tested too.
