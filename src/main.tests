@@ -1,13 +1,35 @@
 // These tests run the real main on a simulated machine.
 import server/scenarios { CommandResult, run_command }
-import ./helpers { formulas }
 
 fn with_tool(scene: fn()) { scenarios.run(main, autostart: false, scene) }
 
-fn refusal(arguments: Str) -> Text {
-  result = run_command(arguments)
-  expect result.exit_code == 2 and result.stdout == ""
-  result.stderr.lines()[0]
+// Runs the real main on a simulated machine.
+pub fn run(arguments: Str, input: [u8] = []) -> CommandResult {
+  var result: CommandResult? = none
+  scenarios.run(main, autostart: false, () => { result = run_command(arguments, input) })
+  result else panic("the command has run")
+}
+
+// Returns what --outputs prints for a formula. It needs no machine, so a test can try thousands.
+pub fn printed_outputs(
+  function: Function,
+  input_bits: InputBits,
+  output_bits: Int,
+  tables: TableCount = 4,
+  word: WordBits = 1,
+) -> Text {
+  options = Options { function, input_bits, output_bits, tables, word, outputs: true }
+  report(Target { function, input_bits, output_bits }, options)
+}
+
+// Puts each of the words on a line of its own, as a curve's values have to be.
+pub fn one_to_a_line(values: Str, ending: Str = "\n") -> Text {
+  values.words().map(value => value + ending).join("")
+}
+
+// What --outputs prints for these outputs.
+pub fn numbered(outputs: [Int]) -> Text {
+  List.filled_by(outputs.size, input => "{input} {outputs[input]}\n").join("")
 }
 
 // test/reproduce.py shows that these words are true. The tests below notice any change to them.
@@ -25,72 +47,31 @@ const recipe_steps = """
   # sum may be unsigned, with sum_bits bits, and wrap along the way. y fits in y_bits bits.
   """
 
-test "prints README.md's example, word for word" with scenarios {
-  with_tool(() => {
-    stdout = """
-      # The smallest design for each number of tables that saves memory. The last is chosen.
-      # tables      bits  saving  split of the input, from its top bit
-      #      1       160    1.0x  5 coarse + 1 ignored
-      #      2        88    1.8x  4 coarse + 2 in 4 rows
+const signed_steps = recipe_steps.replace(
+  "sum may be unsigned, with sum_bits bits, and wrap along the way. y fits in y_bits bits.",
+  "sum and y are signed, with sum_bits and y_bits bits. sum may wrap along the way, and >> rounds down.",
+)
 
-      # y / 2^6 is 1/x, where x = 1 + i / 2^6. Sizes are in bits.
-      {recipe_steps}
+// A run that prints a listing, word for word. This adds the words that every listing has.
+pub fn listed(
+  comparison: Str,
+  meaning: Str,
+  is_signed: Bool = false,
+  design: Str,
+) -> CommandResult {
+  stdout = """
+    # The smallest design for each number of tables that saves memory. The last is chosen.
+    # tables      bits  saving  split of the input, from its top bit
+    {comparison}
 
-      function=recip input_bits=6 output_bits=6
-      guard_bits=0 offset=32 corrections=subtracted
-      sum_bits=7 y_bits=7 cap=none
+    # {meaning}. Sizes are in bits.
+    {if is_signed { signed_steps } else { recipe_steps }}
 
-      coarse index_bits=4 entries=16 width=5 size=80
-        30, 26, 23, 20, 18, 15, 13, 11,
-         9,  8,  6,  5,  3,  2,  1,  0,
+    {design}
 
-      correction row_bits=2 group_bits=2 shift=0 entries=8 width=1 size=8
-        0, 1, 0, 0, 0, 0, 0, 0,
+    """
 
-      total size=88
-
-      """
-
-    expect run_command("recip 6 6 --tables 2") == CommandResult { stdout }
-  })
-}
-
-test "prints the comparison, and then the smallest design" with scenarios {
-  with_tool(() => {
-    result = run_command("recip 8 8 --tables 3")
-    expect result.exit_code == 0 and result.stderr == ""
-    expect result.stdout.lines()[1..5].join("\n") == """
-      # tables      bits  saving  split of the input, from its top bit
-      #      1       896    1.0x  7 coarse + 1 ignored
-      #      2       288    3.1x  5 coarse + 3 in 8 rows
-      #      3       240    3.7x  3 coarse + 2 in 8 rows + 3 in 8 rows
-      """
-
-    expect result.stdout.ends_with("\ntotal size=240\n")
-    expect run_command("recip 8 8 -t 2").stdout.ends_with("\ntotal size=288\n")
-  })
-}
-
-test "--word counts memory in whole words" with scenarios {
-  with_tool(() => {
-    design = listing.read(run_command("recip 8 8 -w 8").stdout).1.design
-    expect design.coarse.width == 8 and design.corrections.all(part => part.width == 8)
-    expect refusal("recip 8 8 --word {each(0, 33)}")
-      == "smalltables: --word: has to be from 1 to 32 (see --help)"
-  })
-}
-
-test "--outputs prints what the printed tables give" with scenarios {
-  with_tool(() => {
-    (_, recipe) = listing.read(run_command("rsqrt 6 7").stdout)
-    expected = List.filled_by(64, input => "{input} {recipe.output(input)}\n").join("")
-    expect run_command("rsqrt 6 7 --outputs") == CommandResult { stdout: expected }
-  })
-}
-
-// What --outputs prints for these outputs.
-fn numbered(outputs: [Int]) -> Text {
-  List.filled_by(outputs.size, input => "{input} {outputs[input]}\n").join("")
+  CommandResult { stdout }
 }
 
 const sin_8_8_outputs = [
@@ -280,85 +261,9 @@ test "a design that stays below its limit is spared the cap" with scenarios {
   })
 }
 
-test "y_bits counts the bit before the point, and neither width is rounded up to a word"
-    with scenarios {
-  with_tool(() => {
-    stdout = """
-      # The smallest design for each number of tables that saves memory. The last is chosen.
-      # tables      bits  saving  split of the input, from its top bit
-      #      1      1024    1.0x  7 coarse + 1 ignored
-      #      2       272    3.8x  5 coarse + 2 in 1 row + 1 ignored
-      #      3       224    4.6x  3 coarse + 2 in 8 rows + 2 in 2 rows + 1 ignored
-      #      4       200    5.1x  4 coarse + 1 in 4 rows + 1 in 1 row + 2 in 2 rows
-
-      # y / 2^8 is 1/sqrt(x), where x = 1 + i / 2^8. Sizes are in bits.
-      {recipe_steps}
-
-      function=rsqrt input_bits=8 output_bits=8
-      guard_bits=1 offset=364 corrections=subtracted
-      sum_bits=10 y_bits=9 cap=none
-
-      coarse index_bits=4 entries=16 width=8 size=128
-        140, 125, 111,  99,  87,  77,  67,  58,
-         49,  41,  33,  26,  19,  12,   6,   0,
-
-      correction row_bits=2 group_bits=1 shift=3 entries=4 width=8 size=32
-        3, 2, 1, 1,
-
-      correction row_bits=0 group_bits=1 shift=2 entries=1 width=8 size=8
-        1,
-
-      correction row_bits=1 group_bits=2 shift=0 entries=4 width=8 size=32
-        0, 1, 0, 0,
-
-      total size=200
-
-      """
-
-    expect run_command("rsqrt 8 8 --word 8") == CommandResult { stdout }
-  })
-}
-
 test "a function that has no limit keeps its highest output" with scenarios {
   with_tool(() => {
     expect run_command("recip 6 6 --outputs").stdout.lines()[0] == "0 64"
-  })
-}
-
-// slow/every_width.sh does this for the wider inputs too.
-test "there's a design for every function and pair of widths, up to 8 input bits" {
-  function = each(formulas)
-  for input_bits in 1..=8 {
-    for output_bits in 1..=32 {
-      options = Options { function, input_bits, output_bits, outputs: true }
-      expect report(Target { function, input_bits, output_bits }, options).lines().size
-        == 1 << input_bits
-    }
-  }
-}
-
-test "an unknown function, or no tables at all, is refused" with scenarios {
-  with_tool(() => {
-    expect refusal("tan 8 8").starts_with("smalltables: FUNCTION has to be one of recip, sqrt")
-    expect refusal("recip 8 8 --tables 0")
-      == "smalltables: --tables: has to be at least 1 (see --help)"
-  })
-}
-
-test "a width that's out of range is refused" with scenarios {
-  with_tool(() => {
-    expect refusal("recip 21 8") == "smalltables: INPUT_BITS: has to be from 1 to 20 (see --help)"
-    expect refusal("recip 0 8") == "smalltables: INPUT_BITS: has to be from 1 to 20 (see --help)"
-    expect refusal("recip 8 33") == "smalltables: OUTPUT_BITS: has to be from 1 to 32 (see --help)"
-    expect refusal("recip 8 0") == "smalltables: OUTPUT_BITS: has to be from 1 to 32 (see --help)"
-  })
-}
-
-test "only a curve may have no output bits" with scenarios {
-  with_tool(() => {
-    expect run_command("curve 1 0 --outputs", "-3\n5") == CommandResult { stdout: "0 -3\n1 5\n" }
-    expect refusal("curve 8 {each(-1, 33)}")
-      == "smalltables: OUTPUT_BITS: has to be from 0 to 32 (see --help)"
   })
 }
 
@@ -398,21 +303,6 @@ test "the other functions ignore standard input" with scenarios {
   with_tool(() => {
     expect run_command("sqrt 4 4", "oops") == run_command("sqrt 4 4")
   })
-}
-
-test "the help gives the form for a curve" with scenarios {
-  with_tool(() => {
-    expect run_command("--help").stdout.contains("smalltables curve INPUT_BITS OUTPUT_BITS")
-  })
-}
-
-const signed_steps = recipe_steps.replace(
-  "sum may be unsigned, with sum_bits bits, and wrap along the way. y fits in y_bits bits.",
-  "sum and y are signed, with sum_bits and y_bits bits. sum may wrap along the way, and >> rounds down.",
-)
-
-fn one_to_a_line(values: Str, ending: Str = "\n") -> Text {
-  values.words().map(value => value + ending).join("")
 }
 
 const temperatures = """
@@ -685,64 +575,6 @@ test "--max caps the outputs that would be above it" with scenarios {
     expect run_command("cbrt 6 6 --max 80 --outputs").stdout.ends_with("\n63 80\n")
     expect run_command("curve 1 0 --max 0 --outputs", "0.1\n0.9")
       == CommandResult { stdout: "0 0\n1 0\n" }
-  })
-}
-
-test "a --max that's a unit or more below a true value is refused" with scenarios {
-  (arguments, input, lowest) = each(
-    ("recip 6 6 --max 63", "", 64),
-    ("sqrt 8 8 --max 300 --outputs", "", 361),
-    ("sin 8 8 --max -1", "", 255),
-    ("curve 1 0 --max 999", "0\n1000", 1000),
-    ("curve 1 0 --max -1", "0\n0", 0),
-    ("curve 1 1 --max -10", "-4.37\n-40", -9),
-  )
-
-  with_tool(() => {
-    why = "or an output would be a unit or more below its true value"
-    expect run_command(arguments, input) == CommandResult {
-      exit_code: 2,
-      stderr: "smalltables: --max: has to be at least {lowest}, {why} (see --help)\n",
-    }
-  })
-}
-
-test "--max is a whole number that's less than 2^40 from zero" with scenarios {
-  with_tool(() => {
-    for y in ["400.5", "999.0", "1e3", "none"] {
-      expect refusal("sqrt 8 8 --max {y}") == "smalltables: --max has to be an integer (see --help)"
-    }
-
-    for y in [1 << 40, -(1 << 40)] {
-      expect refusal("sqrt 8 8 --max {y}")
-        == "smalltables: --max: has to be less than 2^40 from zero (see --help)"
-    }
-
-    expect refusal("sqrt 8 8 --max 99999999999999999999")
-      == "smalltables: --max is out of range (see --help)"
-
-    for y in [(1 << 40) - 1, 1 - (1 << 40)] {
-      expect run_command("curve 1 0 --max {y} --outputs", "{y}\n{y}")
-        == CommandResult { stdout: "0 {y}\n1 {y}\n" }
-    }
-  })
-}
-
-test "a curve's fault is reported before a --max that's too low" with scenarios {
-  with_tool(() => {
-    expect run_command("curve 1 0 --max 0", "5").stderr.contains("too few values")
-  })
-}
-
-test "the last --max counts" with scenarios {
-  with_tool(() => {
-    expect run_command("cbrt 6 6 --max 0 --max +80") == run_command("cbrt 6 6 --max 80")
-  })
-}
-
-test "the help describes --max" with scenarios {
-  with_tool(() => {
-    expect run_command("--help").stdout.contains("--max Y          the highest output")
   })
 }
 

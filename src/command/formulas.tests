@@ -1,0 +1,100 @@
+// The listing that the command prints for a formula, and the options that shape it.
+import server/scenarios { CommandResult }
+import ../helpers { formulas }
+import ../listing
+import ../main { listed, printed_outputs, run }
+
+with scenarios
+
+test "README.md's first example is printed word for word" {
+  expect run("recip 6 6 --tables 2")
+    == listed(
+      comparison: """
+        #      1       160    1.0x  5 coarse + 1 ignored
+        #      2        88    1.8x  4 coarse + 2 in 4 rows
+        """,
+      meaning: "y / 2^6 is 1/x, where x = 1 + i / 2^6",
+      design: """
+        function=recip input_bits=6 output_bits=6
+        guard_bits=0 offset=32 corrections=subtracted
+        sum_bits=7 y_bits=7 cap=none
+
+        coarse index_bits=4 entries=16 width=5 size=80
+          30, 26, 23, 20, 18, 15, 13, 11,
+           9,  8,  6,  5,  3,  2,  1,  0,
+
+        correction row_bits=2 group_bits=2 shift=0 entries=8 width=1 size=8
+          0, 1, 0, 0, 0, 0, 0, 0,
+
+        total size=88
+        """,
+    )
+}
+
+test "the comparison has a row for each number of tables, and the last row wins" {
+  result = run("recip 8 8 --tables 3")
+  expect result.exit_code == 0 and result.stderr == ""
+  expect result.stdout.lines()[1..5].join("\n") == """
+    # tables      bits  saving  split of the input, from its top bit
+    #      1       896    1.0x  7 coarse + 1 ignored
+    #      2       288    3.1x  5 coarse + 3 in 8 rows
+    #      3       240    3.7x  3 coarse + 2 in 8 rows + 3 in 8 rows
+    """
+
+  expect result.stdout.ends_with("\ntotal size=240\n")
+  expect run("recip 8 8 -t 2").stdout.ends_with("\ntotal size=288\n")
+}
+
+test "--word counts memory in whole words" {
+  design = listing.read(run("recip 8 8 -w 8").stdout).1.design
+  expect design.coarse.width == 8 and design.corrections.all(part => part.width == 8)
+}
+
+test "y_bits counts the bit before the point, and neither width is rounded up to a word" {
+  expect run("rsqrt 8 8 --word 8")
+    == listed(
+      comparison: """
+        #      1      1024    1.0x  7 coarse + 1 ignored
+        #      2       272    3.8x  5 coarse + 2 in 1 row + 1 ignored
+        #      3       224    4.6x  3 coarse + 2 in 8 rows + 2 in 2 rows + 1 ignored
+        #      4       200    5.1x  4 coarse + 1 in 4 rows + 1 in 1 row + 2 in 2 rows
+        """,
+      meaning: "y / 2^8 is 1/sqrt(x), where x = 1 + i / 2^8",
+      design: """
+        function=rsqrt input_bits=8 output_bits=8
+        guard_bits=1 offset=364 corrections=subtracted
+        sum_bits=10 y_bits=9 cap=none
+
+        coarse index_bits=4 entries=16 width=8 size=128
+          140, 125, 111,  99,  87,  77,  67,  58,
+           49,  41,  33,  26,  19,  12,   6,   0,
+
+        correction row_bits=2 group_bits=1 shift=3 entries=4 width=8 size=32
+          3, 2, 1, 1,
+
+        correction row_bits=0 group_bits=1 shift=2 entries=1 width=8 size=8
+          1,
+
+        correction row_bits=1 group_bits=2 shift=0 entries=4 width=8 size=32
+          0, 1, 0, 0,
+
+        total size=200
+        """,
+    )
+}
+
+test "--outputs prints what the printed tables give" {
+  (_, recipe) = listing.read(run("rsqrt 6 7").stdout)
+  expected = List.filled_by(64, input => "{input} {recipe.output(input)}\n").join("")
+  expect run("rsqrt 6 7 --outputs") == CommandResult { stdout: expected }
+}
+
+// slow/every_width.sh does this for the wider inputs too.
+test "there's a design for every formula and pair of widths, up to 8 input bits" {
+  function = each(formulas)
+  for input_bits in 1..=8 {
+    for output_bits in 1..=32 {
+      expect printed_outputs(function, input_bits, output_bits).lines().size == 1 << input_bits
+    }
+  }
+}
