@@ -94,6 +94,51 @@ test "a curve's values mean exactly what's written" {
     )
 }
 
+test "a curve that's all zero has sum_bits=0 and y_bits=0, but its entry takes a word" {
+  expect run("curve 2 32 -w 8", "0\n-0.0\n0e999\n0\n")
+    == listed(
+      comparison: """
+        #      1         8    1.0x  0 coarse + 2 ignored
+        """,
+      meaning: "y / 2^32 is the curve's value at input i",
+      design: """
+        function=curve input_bits=2 output_bits=32
+        guard_bits=0 offset=0 corrections=added
+        sum_bits=0 y_bits=0 cap=none
+
+        coarse index_bits=0 entries=1 width=8 size=8
+          0,
+
+        total size=8
+        """,
+    )
+}
+
+test "a value that's a hair below zero makes a curve signed" {
+  expect run("curve 2 0", "-1e-999\n1\n2\n3\n")
+    == listed(
+      comparison: """
+        #      1         8    1.0x  2 coarse
+        #      2         3    2.7x  0 coarse + 2 in 1 row
+        """,
+      meaning: "y / 2^0 is the curve's value at input i",
+      is_signed: true,
+      design: """
+        function=curve input_bits=2 output_bits=0
+        guard_bits=0 offset=2 corrections=added
+        sum_bits=3 y_bits=3 cap=none signed=yes
+
+        coarse index_bits=0 entries=1 width=1 size=1
+          0,
+
+        correction row_bits=0 group_bits=2 shift=0 entries=2 width=1 size=2
+          0, 1,
+
+        total size=3
+        """,
+    )
+}
+
 test "a curve gets a design even if whole words make an entry wider than 64 bits" {
   input = List.filled_by(256, i => "{600_000_000_014 * (i - 128) + i * i % 89}e-2\n").join("")
   result = run("curve 8 0 --word 22", input)

@@ -45,6 +45,66 @@ test "the comparison has a row for each number of tables, and the last row wins"
   expect run("recip 8 8 -t 2").stdout.ends_with("\ntotal size=288\n")
 }
 
+test "--tables 1 gives one table, which ignores the bits that the output can't show" {
+  expect run("sqrt 10 4 --tables 1")
+    == listed(
+      comparison: """
+        #      1        24    1.0x  3 coarse + 7 ignored
+        """,
+      meaning: "y / 2^4 is sqrt(x), where x = 1 + i / 2^10",
+      design: """
+        function=sqrt input_bits=10 output_bits=4
+        guard_bits=0 offset=16 corrections=added
+        sum_bits=5 y_bits=5 cap=none
+
+        coarse index_bits=3 entries=8 width=3 size=24
+          0, 1, 2, 3, 4, 5, 5, 6,
+
+        total size=24
+        """,
+    )
+}
+
+test "-t 6 allows more tables than the default" {
+  expect run("exp2 8 8 -t 6")
+    == listed(
+      comparison: """
+        #      1      2048    1.0x  8 coarse
+        #      2       304    6.7x  5 coarse + 3 in 4 rows
+        #      3       216    9.5x  3 coarse + 2 in 8 rows + 3 in 4 rows
+        #      4       212    9.7x  3 coarse + 2 in 8 rows + 2 in 4 rows + 1 in 2 rows
+        #      5       202   10.1x  3 coarse + 2 in 8 rows + 1 in 4 rows + 1 in 2 rows + 1 in 2 rows
+        #      6       194   10.6x  3 coarse + 1 in 8 rows + 1 in 8 rows + 1 in 4 rows + 1 in 2 rows + 1 in 2 rows
+        """,
+      meaning: "y / 2^8 is 2^x, where x = 0 + i / 2^8",
+      design: """
+        function=exp2 input_bits=8 output_bits=8
+        guard_bits=2 offset=1072 corrections=added
+        sum_bits=11 y_bits=9 cap=none
+
+        coarse index_bits=3 entries=8 width=10 size=80
+            0,  96, 202, 318, 443, 580, 728, 891,
+
+        correction row_bits=3 group_bits=1 shift=4 entries=8 width=6 size=48
+          22, 24, 26, 29, 32, 34, 38, 41,
+
+        correction row_bits=3 group_bits=1 shift=3 entries=8 width=5 size=40
+          11, 12, 13, 14, 16, 17, 19, 21,
+
+        correction row_bits=2 group_bits=1 shift=2 entries=4 width=4 size=16
+           6,  7,  8, 10,
+
+        correction row_bits=1 group_bits=1 shift=1 entries=2 width=3 size=6
+          3, 4,
+
+        correction row_bits=1 group_bits=1 shift=0 entries=2 width=2 size=4
+          1, 2,
+
+        total size=194
+        """,
+    )
+}
+
 test "--word counts memory in whole words" {
   design = listing.read(run("recip 8 8 -w 8").stdout).1.design
   expect design.coarse.width == 8 and design.corrections.all(part => part.width == 8)

@@ -1,6 +1,6 @@
-// The command lines that are refused, and the help.
+// Which command lines are accepted and which are refused, and the help.
 import server/scenarios { CommandResult }
-import ../main { run }
+import ../main { numbered, run }
 
 with scenarios
 
@@ -73,10 +73,22 @@ test "a --max that's a unit or more below a true value is refused" {
 
 test "a curve's fault is reported before a --max that's too low" {
   expect run("curve 1 0 --max 0", "5").stderr.contains("too few values")
+  expect run("curve 2 0 --max 0", "5\n6\n7\n") == CommandResult {
+    exit_code: 2,
+    stderr: "smalltables: too few values: found 3, but needed 4\n",
+  }
 }
+
+const cbrt_outputs_up_to_80 = [
+  64, 64, 65, 65, 65, 65, 66, 66, 67, 67, 67, 67, 68, 68, 68, 68, 69, 69, 69, 69, 70, 70, 70, 70,
+  71, 71, 72, 72, 72, 72, 73, 73, 73, 73, 74, 74, 74, 74, 75, 75, 75, 75, 75, 75, 76, 76, 76, 76,
+  78, 78, 78, 78, 79, 79, 79, 79, 79, 79, 80, 80, 80, 80, 80, 80,
+]
 
 test "the last --max counts" {
   expect run("cbrt 6 6 --max 0 --max +80") == run("cbrt 6 6 --max 80")
+  expect run("cbrt 6 6 --max 0 --max +80 --outputs")
+    == CommandResult { stdout: numbered(cbrt_outputs_up_to_80) }
 }
 
 test "the help gives the form for a curve" {
