@@ -1,45 +1,37 @@
-import ./design { Design, Split, Table }
-import ./helpers { Formula, curve_target, formulas }
+import ./helpers { Formula, curve_target, formulas, single_table }
 
 // The true values are 256, 204.8, 170.67 and 146.29.
 const recip = Target { function: :recip, input_bits: 2, output_bits: 8 }
 
-fn full_table(entries: [Int], cap: Int? = none) -> Recipe {
-  design = Design {
-    split: Split { input_bits: 2, coarse_bits: 2, guard_bits: 0, groups: [] },
-    offset: 0,
-    subtracts: true,
-    coarse: Table { width: 9, entries },
-    corrections: [],
-  }
-
-  Recipe { design, sum_bits: 9, y_bits: 9, cap }
+// A recipe that gives these outputs before its cap. Its widths hold any that's under 512.
+fn recipe_giving(outputs: [Int], cap: Int? = none) -> Recipe {
+  Recipe { design: single_table(outputs), sum_bits: 9, y_bits: 9, cap }
 }
 
 test "an output may be rounded either way" {
   outputs = [256, each(204, 205), each(170, 171), each(146, 147)]
-  expect checked_outputs(recip, full_table(outputs)) == outputs[..]
+  expect checked_outputs(recip, recipe_giving(outputs)) == outputs[..]
 }
 
 test "an output that's over a unit away is refused, wherever it is" {
-  expect checked_outputs(recip, full_table([256, 203, 170, 146])) fails WrongOutput {
+  expect checked_outputs(recip, recipe_giving([256, 203, 170, 146])) fails WrongOutput {
     input: 1,
     output: 203,
   }
 
-  expect checked_outputs(recip, full_table([256, 204, 172, 146])) fails WrongOutput {
+  expect checked_outputs(recip, recipe_giving([256, 204, 172, 146])) fails WrongOutput {
     input: 2,
     output: 172,
   }
 
-  expect checked_outputs(recip, full_table([256, 204, 170, 148])) fails WrongOutput {
+  expect checked_outputs(recip, recipe_giving([256, 204, 170, 148])) fails WrongOutput {
     input: 3,
     output: 148,
   }
 }
 
 test "an output that's exactly a unit away is refused" {
-  expect checked_outputs(recip, full_table([each(255, 257), 204, 170, 146])) fails WrongOutput {
+  expect checked_outputs(recip, recipe_giving([each(255, 257), 204, 170, 146])) fails WrongOutput {
     input: 0,
     ..,
   }
@@ -66,15 +58,15 @@ test "every function's outputs are checked, at every input and on both sides" {
   var outputs = floors(target.function)
   outputs[input] += step
   if step == 0 or (step == 1 and input > 0) {
-    expect checked_outputs(target, full_table(outputs)) == outputs[..]
+    expect checked_outputs(target, recipe_giving(outputs)) == outputs[..]
   } else {
-    expect checked_outputs(target, full_table(outputs)) fails WrongOutput { input: at, .. }
+    expect checked_outputs(target, recipe_giving(outputs)) fails WrongOutput { input: at, .. }
       and at == input
   }
 }
 
 test "a listing is judged by what it says" {
-  text = listing.text(recip, full_table([256, 204, 170, 146]))
+  text = listing.text(recip, recipe_giving([256, 204, 170, 146]))
   expect checked_listing(recip, text) == [256, 204, 170, 146]
   expect checked_listing(recip, text.replace("170,", "169,")) fails WrongOutput {
     input: 2,
@@ -88,7 +80,7 @@ test "a listing is judged by what it says" {
 const sine = Target { function: :sin, input_bits: 2, output_bits: 1 }
 
 test "a listing that reaches the limit is refused, unless its cap prevents that" {
-  text = listing.text(sine, full_table([0, 1, 1, 2], 1))
+  text = listing.text(sine, recipe_giving([0, 1, 1, 2], 1))
   expect checked_listing(sine, text) == [0, 1, 1, 1]
   expect checked_listing(sine, text.replace("cap=1", each("cap=2", "cap=none"))) fails WrongOutput {
     input: 3,
@@ -98,7 +90,7 @@ test "a listing that reaches the limit is refused, unless its cap prevents that"
 
 test "a listing that goes above the maximum is refused, unless its cap prevents that" {
   target = curve_target(["0", "1", "2", "2.5"])
-  text = listing.text(target, full_table([0, 1, 2, 3], 2))
+  text = listing.text(target, recipe_giving([0, 1, 2, 3], 2))
   expect checked_listing(target, text, 2) == [0, 1, 2, 2]
   uncapped = text.replace("cap=2", each("cap=3", "cap=none"))
   expect checked_listing(target, uncapped, 3) == [0, 1, 2, 3]
@@ -106,19 +98,19 @@ test "a listing that goes above the maximum is refused, unless its cap prevents 
 }
 
 test "an output has to be right both before the cap and after it" {
-  expect checked_outputs(sine, full_table([0, 1, 1, 3], 1)) fails WrongOutput {
+  expect checked_outputs(sine, recipe_giving([0, 1, 1, 3], 1)) fails WrongOutput {
     input: 3,
     output: 3,
   }
 
-  expect checked_outputs(sine, full_table([0, 1, 1, 2], 0)) fails WrongOutput {
+  expect checked_outputs(sine, recipe_giving([0, 1, 1, 2], 0)) fails WrongOutput {
     input: 2,
     output: 0,
   }
 }
 
 test "a listing whose widths are too narrow is refused" {
-  text = listing.text(sine, Recipe { ..full_table([0, 1, 1, 2], 1), sum_bits: 2, y_bits: 1 })
+  text = listing.text(sine, Recipe { ..recipe_giving([0, 1, 1, 2], 1), sum_bits: 2, y_bits: 1 })
   expect checked_listing(sine, text) == [0, 1, 1, 1]
   expect checked_listing(sine, text.replace("sum_bits=2", "sum_bits=1")) fails TooNarrow {
     input: 3,
@@ -128,7 +120,7 @@ test "a listing whose widths are too narrow is refused" {
 }
 
 test "a signed listing needs a bit for the sign" {
-  recipe = Recipe { ..full_table([0, 1, 1, 2], 1), sum_bits: 3, y_bits: 2, is_signed: true }
+  recipe = Recipe { ..recipe_giving([0, 1, 1, 2], 1), sum_bits: 3, y_bits: 2, is_signed: true }
   expect checked_outputs(sine, recipe) == [0, 1, 1, 1]
   expect checked_outputs(sine, Recipe { ..recipe, sum_bits: 2 }) fails TooNarrow { input: 3 }
   expect checked_outputs(sine, Recipe { ..recipe, y_bits: 1 }) fails TooNarrow { input: 1 }
@@ -141,7 +133,7 @@ test "a curve's outputs are checked against its values as written" {
   step = each(-1..3)
   var outputs = [-2, -1, 0, 1]
   outputs[input] += step
-  recipe = Recipe { ..full_table(outputs), is_signed: true }
+  recipe = Recipe { ..recipe_giving(outputs), is_signed: true }
 
   // The last value can't be rounded up, as the limit is 2.
   if step == 0 or (step == 1 and input is 1 | 2) {

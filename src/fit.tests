@@ -1,5 +1,5 @@
 import ./check
-import ./helpers { Formula, curve_target, formulas }
+import ./helpers { Formula, curve_with_corner, formulas }
 import ./recipe { Recipe }
 
 type Few = Int where 0 <= it <= 7
@@ -74,12 +74,7 @@ test "the same goes for a curve that crosses zero, and has a corner" (
   guard_bits: GuardBits,
   cuts: List<Cut>,
 ) {
-  values = List.filled_by(256, input => {
-    run = input - Int(corner)
-    "{run * Int(if run < 0 { slopes.0 } else { slopes.1 })}e-2"
-  })
-
-  target = curve_target(if is_falling { values.reversed() } else { values })
+  target = curve_with_corner(corner, (slopes.0, slopes.1), is_falling)
   samples = Samples(target)
   if exact_fit(samples, split_from(coarse_bits, guard_bits, cuts)) is some(design) {
     // The claims about rivals would say nothing if a real design didn't count as one.

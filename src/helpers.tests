@@ -1,4 +1,6 @@
-import ./curve
+// The targets and designs that several modules' tests share.
+import ./curve { Curve }
+import ./design { Design, Group, GuardBits, Split, Table }
 import ./target { Function, OutputBits, Target }
 
 // The functions whose values the program works out for itself.
@@ -6,14 +8,60 @@ pub const formulas: List<Function> = Function.all.filter(function => function is
 
 pub type Formula = Function where it is not :curve
 
+// Reads a curve from what would be on standard input.
+pub fn read_curve(text: [u8], needed: Size = 4, output_bits: Size = 0) -> Curve {
+  var reader = curve.Reader(needed, output_bits)
+  for line in text.split('\n') { reader.add_line(line) }
+  reader.finish()
+}
+
 // Returns the target for these values, of which there have to be 2, 4, 8 or so on.
-pub fn curve_target(values: [Text], output_bits: OutputBits = 0) -> Target {
-  var reader = curve.Reader(values.size, output_bits)
-  for value in values { reader.add_line(value) }
+pub fn curve_target(values: [Text]) -> Target {
   Target {
     function: :curve,
     input_bits: values.size.bit_width() - 1,
-    output_bits,
-    curve: reader.finish(),
+    output_bits: 0,
+    curve: read_curve(values.join("\n"), values.size),
+  }
+}
+
+// Two straight lines over eight input bits, which meet at the input `corner`, where the value is
+// zero. The slopes are those before and after it, in hundredths of a unit.
+pub fn curve_with_corner(corner: u8, slopes: (Size, Size), is_falling: Bool) -> Target {
+  curve_target(List.filled_by(256, input => {
+    run = input - Int(corner)
+    rise = run * if run < 0 { slopes.0 } else { slopes.1 }
+    "{if is_falling { -rise } else { rise }}e-2"
+  }))
+}
+
+// A design for two input bits that has only a coarse table, so each entry is an input's sum.
+pub fn single_table(sums: [Int], guard_bits: GuardBits = 0) -> Design {
+  Design {
+    split: Split { input_bits: 2, coarse_bits: 2, guard_bits, groups: [] },
+    offset: 0,
+    subtracts: false,
+    coarse: Table { width: 9, entries: sums },
+    corrections: [],
+  }
+}
+
+// Has one coarse bit, then a group of two bits, and then an ignored bit.
+pub fn small_design(
+  offset: Int = 100,
+  subtracts: Bool = false,
+  guard_bits: GuardBits = 0,
+) -> Design {
+  Design {
+    split: Split {
+      input_bits: 4,
+      coarse_bits: 1,
+      guard_bits,
+      groups: [Group { bits: 2, shift: 1, row_bits: 1 }],
+    },
+    offset,
+    subtracts,
+    coarse: Table { width: 5, entries: [0, 30] },
+    corrections: [Table { width: 3, entries: [1, 4, 2, 7] }],
   }
 }

@@ -1,22 +1,10 @@
-import ./helpers { formulas }
+import ./helpers { formulas, small_design }
 import ./search
 
 const recip = Target { function: :recip, input_bits: 4, output_bits: 8 }
 
 fn small_recipe() -> Recipe {
-  design = Design {
-    split: Split {
-      input_bits: 4,
-      coarse_bits: 1,
-      guard_bits: 2,
-      groups: [Group { bits: 2, shift: 1, row_bits: 1 }],
-    },
-    offset: -100,
-    subtracts: true,
-    coarse: Table { width: 5, entries: [0, 30] },
-    corrections: [Table { width: 3, entries: [1, 4, 2, 7] }],
-  }
-
+  design = small_design(offset: -100, subtracts: true, guard_bits: 2)
   Recipe { design, sum_bits: 10, y_bits: 8, cap: 200 }
 }
 

@@ -1,20 +1,13 @@
-import ./design { Split, Table }
-import ./helpers { curve_target }
+import ./helpers { curve_target, single_table }
 import ./target { Function }
 
 // The recipe for a single table, with two input bits, three output bits and one guard bit.
 fn recipe_for(function: Function, sums: [Int], max_output: Int? = none) -> Recipe {
-  Recipe(Target { function, input_bits: 2, output_bits: 3 }, design_for(sums), max_output)
-}
-
-fn design_for(sums: [Int]) -> Design {
-  Design {
-    split: Split { input_bits: 2, coarse_bits: 2, guard_bits: 1, groups: [] },
-    offset: 0,
-    subtracts: false,
-    coarse: Table { width: 8, entries: sums },
-    corrections: [],
-  }
+  Recipe(
+    Target { function, input_bits: 2, output_bits: 3 },
+    single_table(sums, guard_bits: 1),
+    max_output,
+  )
 }
 
 test "there's a cap only if an output would reach the limit, wherever that is" {
@@ -64,7 +57,7 @@ test "a signed curve's widths are the fewest bits in two's complement, after the
 
   var sums = [lowest_sum; 4]
   sums[each(0..4)] = highest_sum
-  recipe = Recipe(curve_target(["-8", "0", "0", "7.5"]), design_for(sums))
+  recipe = Recipe(curve_target(["-8", "0", "0", "7.5"]), single_table(sums, guard_bits: 1))
   expect recipe.is_signed and recipe.sum_bits == sum_bits and recipe.y_bits == y_bits
   expect recipe.cap == if highest_sum == 16 { some(7) } else { none }
 }
@@ -92,6 +85,10 @@ test "y_bits is counted after a maximum, and sum_bits before it" {
     (["-4.5", "-4.5", "-4.5", "-4.5"], [-8, -8, -8, -8], -5, 4, 4),
   )
 
-  recipe = Recipe(curve_target(values.map(value => "{value}")), design_for(sums), max_output)
+  recipe = Recipe(
+    curve_target(values.map(value => "{value}")),
+    single_table(sums, guard_bits: 1),
+    max_output,
+  )
   expect recipe.cap == max_output and recipe.sum_bits == sum_bits and recipe.y_bits == y_bits
 }

@@ -1,5 +1,5 @@
 import ./check
-import ./helpers { curve_target, formulas }
+import ./helpers { curve_target, curve_with_corner, formulas }
 import ./recipe { Recipe }
 
 test "each finalist passes the check, and has more tables and less memory than the last" {
@@ -172,15 +172,11 @@ test "a split whose cell has a sharp corner gets no third group, wherever the co
   is_steep_first: Bool,
   is_falling: Bool,
 ) {
-  // The slopes are in tenths of a unit, and at least five units apart.
-  steep_slope = Int(gentle_slope) + 50 + Int(extra_slope)
-  values = List.filled_by(256, input => {
-    run = input - Int(corner)
-    rise = run * if (run < 0) == is_steep_first { steep_slope } else { Int(gentle_slope) }
-    "{if is_falling { -rise } else { rise }}e-1"
-  })
-
-  target = curve_target(values)
+  // The slopes go up in tenths of a unit, and are at least five units apart.
+  gentle = 10 * Int(gentle_slope)
+  steep = gentle + 500 + 10 * Int(extra_slope)
+  slopes = if is_steep_first { (steep, gentle) } else { (gentle, steep) }
+  target = curve_with_corner(corner, slopes, is_falling)
   samples = Samples(target)
   clashes = Clashes()
   for split in every_split(target, 2) {
