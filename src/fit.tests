@@ -31,7 +31,7 @@ fn has_coarse_table(samples: Samples, split: Split) -> Bool {
 
   size = 1 << split.cell_bits()
   unit = 1 << split.guard_bits
-  for start in 0..256 by size {
+  for start in 0..target.input_count() by size {
     design.offset = 0
     lowest = (target.reference(start).floor - design.output(start) - 1) * unit
     var is_found = false
@@ -66,7 +66,7 @@ test "a split fits exactly when some coarse table passes the check" (
   }
 }
 
-test "the same goes for a curve that crosses zero, and has a corner" (
+test "a split fits a curve with a corner exactly when some coarse table passes the check" (
   corner: u8,
   slopes: (u8, u8),
   is_falling: Bool,

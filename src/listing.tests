@@ -31,12 +31,16 @@ test "a listing has each table and its size" {
   expect read(text(recip, small_recipe())) == (Heading.of(recip), small_recipe())
 }
 
-test "a signed listing says so, and reads back" {
-  recipe = Recipe { ..small_recipe(), cap: each(200, none), is_signed: true }
-  listing = text(recip, recipe)
-  expect listing.lines()[11].starts_with("# sum and y are signed")
-  expect listing.lines()[15].ends_with(" signed=yes")
-  expect read(listing) == (Heading.of(recip), recipe)
+test "a signed listing says so in its note and after its cap, and reads back" {
+  (cap, cap_field) = each((some(200), "cap=200"), (none, "cap=none"))
+  unsigned = Recipe { ..small_recipe(), cap }
+  signed = Recipe { ..unsigned, is_signed: true }
+  expect widths_note(true).starts_with("sum and y are signed")
+  expect text(recip, signed)
+    == text(recip, unsigned)
+      .replace(widths_note(false), widths_note(true))
+      .replace("{cap_field}\n", "{cap_field} signed=yes\n")
+  expect read(text(recip, signed)) == (Heading.of(recip), signed)
 }
 
 test "each finalist reads back as it was" {
@@ -65,6 +69,11 @@ test "a listing that misstates its memory is refused" {
 
 test "a damaged listing is read or refused, with no panic" (position: u16, new_byte: u8) {
   var bytes = text(recip, small_recipe()).into_bytes()
-  bytes[bytes.size - 1 - Int(position) % 320] = new_byte % 128
+
+  // Most of a small listing is comments, so only the last of those is damaged, and what follows it.
+  // Positions count from the end, so that the small ones, which are drawn most, are in the tables.
+  start = bytes.find_bytes(widths_note(false)) else panic("the listing has that comment")
+  ascii_byte = new_byte % 128
+  bytes[bytes.size - 1 - Int(position) % (bytes.size - start)] = ascii_byte
   _ = read(bytes.utf8() else panic("it's ASCII")) catch _ { return }
 }

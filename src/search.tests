@@ -97,8 +97,8 @@ test "no shortcut rules out a split that fits, or overstates its size" {
   expect_sound_shortcuts(target, each(0..3))
 }
 
-test "nor does one for a curve" {
-  expect_sound_shortcuts(awkward_curves()[each(0..9)], each(0..3))
+test "no shortcut rules out a split that fits an awkward curve, or overstates its size" {
+  expect_sound_shortcuts(each(awkward_curves()), each(0..3))
 }
 
 fn expect_sound_shortcuts(target: Target, group_count: Int) {
@@ -146,13 +146,13 @@ fn awkward_curves() -> List<Target> {
 fn curve_of(value: fn(Int) -> F64) -> Target { curve_target(List.filled_by(32, i => "{value(i)}")) }
 
 test "the search finds what fitting every split finds, wherever a curve bends" {
-  target = awkward_curves()[each(0..9)]
+  target = each(awkward_curves())
   word_bits = each(1, 8)
   expect finalists(target, 4, word_bits) == plain_finalists(target, 4, word_bits)
 }
 
 test "the size of a curve's correction table is known before it's filled in" {
-  target = awkward_curves()[each(0..9)]
+  target = each(awkward_curves())
   samples = Samples(target)
   for split in every_split(target, each(1, 2)) {
     design = samples.fit(split) else continue
