@@ -1,8 +1,8 @@
 #!/usr/bin/env python3
 """With the default tables, 2^20 values have to take under a minute, wherever the curve bends."""
 import math
-import os
-import subprocess
+
+from curve_runner import assert_total_size, curve_listing
 
 COUNT = 1 << 20
 
@@ -19,7 +19,6 @@ CURVES = {
 }
 
 for name, (output_bits, value, size) in CURVES.items():
-    values = "".join(f"{value(i / COUNT):.9f}\n" for i in range(COUNT))
-    command = [os.environ["PROGRAM"], "curve", "20", str(output_bits)]
-    listing = subprocess.check_output(command, input=values, text=True, timeout=60)
-    assert listing.endswith(f"\ntotal size={size}\n"), (name, listing[-30:])
+    values = [value(i / COUNT) for i in range(COUNT)]
+    listing = curve_listing(values, decimals=9, seconds=60, output_bits=output_bits)
+    assert_total_size(listing, size, name)
