@@ -94,8 +94,6 @@ OTHERS = {
     "sin(x pi / 2)": (lambda x: math.sin(x * math.pi / 2), decimal_sin),
 }
 
-MEANING = r"# y / 2\^(\d+) is (.+), where x = (\d+) \+ i / 2\^(\d+)\. Sizes are in bits\."
-
 SIGNED = (
     "sum and y are signed, with sum_bits and y_bits bits. "
     "sum may wrap along the way, and >> rounds down."
@@ -115,6 +113,10 @@ PHRASES = {
     SIGNED: "  return sum, y",
 }
 
+# The recipe sets sum from the coarse entry and again for each correction, and then sets y either
+# with a cap or without. If a rewording hid one of these lines, it wouldn't be narrowed.
+ASSIGNMENTS = ["sum", "sum", "y", "y"]
+
 
 def random_values(seed, n, m):
     """Returns a curve whose values are often whole numbers of units, or a hair from them."""
@@ -131,27 +133,67 @@ def random_values(seed, n, m):
     return [f"{value}e-70" for value in sorted(values, reverse=rng.random() < 0.5)]
 
 
-def curve_values(name, n, m):
-    """Returns a curve's values as they're written, or none for a function that's built in."""
-    if name.startswith("random"):
-        return random_values(int(name.removeprefix("random")), n, m)
-    return [CURVES[name](i / 2**n, m) for i in range(1 << n)] if name in CURVES else []
+def is_within_one_unit(formula, x, n, m, y):
+    """Says whether y / 2^m is less than 1 / 2^m from the formula's value at x / 2^n."""
+    if formula in OTHERS:
+        quick, precise = OTHERS[formula]
+        if abs(y - quick(x / 2**n) * 2**m) < 0.999:
+            return True
+        return abs(y - precise(Decimal(x) / 2**n) * 2**m) < 1
+
+    p, q = POWERS[formula]
+    top, bottom = (x, 1 << n) if p > 0 else (1 << n, x)
+    return (y - 1) ** q * bottom < top << (q * m) < (y + 1) ** q * bottom
 
 
-def run(arguments, values):
-    command = [os.environ["PROGRAM"], *arguments.split()]
-    lines = "\n".join(values)
-    return subprocess.run(command, input=lines, check=True, stdout=subprocess.PIPE, text=True).stdout
+class Formula:
+    """What's true of a function that's built in. Curve says the same things of a curve."""
+
+    def __init__(self, name, n, m):
+        self.n, self.m = n, m
+        self.formula, self.start = FUNCTIONS[name]
+        self.function = name
+        self.input = ""
+        self.meaning = f"{self.formula}, where x = {self.start} + i / 2^{n}"
+        self.is_falling = name in ["recip", "rsqrt"]
+        self.is_signed = False
+        self.limit = LIMITS[name] << m if name in LIMITS else math.inf
+
+    def is_right(self, i, y):
+        return is_within_one_unit(self.formula, (self.start << self.n) + i, self.n, self.m, y)
 
 
-def wrap(number, bits, is_signed):
-    lowest = -(1 << (bits - 1)) if is_signed else 0
-    return (number - lowest) % (1 << bits) + lowest
+class Curve:
+    """What's true of a curve, going by an exact reading of its values as they're written."""
+
+    def __init__(self, name, n, m):
+        self.n, self.m = n, m
+        if name.startswith("random"):
+            written = random_values(int(name.removeprefix("random")), n, m)
+        else:
+            written = [CURVES[name](i / 2**n, m) for i in range(1 << n)]
+        self.values = [Fraction(value) * 2**m for value in written]
+        least, greatest = min(self.values), max(self.values)
+        self.function = "curve"
+        self.input = "\n".join(written)
+        self.meaning = "the curve's value at input i"
+        self.is_falling = self.values[-1] < self.values[0]
+        self.is_signed = least < 0
+        self.limit = next(1 << k for k in range(41) if -(1 << k) <= least and greatest < 1 << k)
+
+    def is_right(self, i, y):
+        return y - 1 < self.values[i] < y + 1
 
 
-def fewest_bits(numbers, is_signed):
-    ends = min(numbers), max(numbers)
-    return next(b for b in range(is_signed, 64) if all(wrap(n, b, is_signed) == n for n in ends))
+def run(target, options):
+    command = [os.environ["PROGRAM"], target.function, str(target.n), str(target.m), *options]
+    return subprocess.run(command, input=target.input, capture_output=True, text=True)
+
+
+def printed(target, options):
+    result = run(target, options)
+    assert result.returncode == 0, (options, result.stderr)
+    return result.stdout
 
 
 def parse(listing):
@@ -168,28 +210,50 @@ def parse(listing):
     return sections
 
 
-def follow(recipe, heading, coarse, corrections, is_narrow):
+class Listing:
+    """A listing's text, cut into its parts."""
+
+    def __init__(self, text):
+        self.text = text
+        comparison, explanation = text.split("\n\n")[:2]
+        self.comparison = comparison.splitlines()
+        self.meaning, *self.recipe = explanation.splitlines()
+        self.heading, self.coarse, *self.corrections, self.total = parse(text)
+
+
+def wrap(number, bits, is_signed):
+    lowest = -(1 << (bits - 1)) if is_signed else 0
+    return (number - lowest) % (1 << bits) + lowest
+
+
+def fewest_bits(numbers, is_signed):
+    ends = min(numbers), max(numbers)
+    return next(b for b in range(is_signed, 64) if all(wrap(n, b, is_signed) == n for n in ends))
+
+
+def follow(listing, is_narrow):
     """Returns the function that the recipe describes, which gives the finished sum and the output.
 
     It sees only what the listing has. A narrow one keeps both in numbers of their widths, at every
     line that sets them.
     """
-    source = "".join(line.removeprefix("# ") + "\n" for line in recipe)
+    source = "".join(line.removeprefix("# ") + "\n" for line in listing.recipe)
     for english, python in PHRASES.items():
         source = source.replace(english, python)
     source = re.sub(r"(y = .+) (if cap .+)", r"\2: \1", source)  # Python puts the condition first.
     if is_narrow:
-        source, count = re.subn(r" (sum|y) = (.+)", r" \1 = wrap(\2, \1_bits, is_signed)", source)
-        assert count == 4
+        assignment = r" (sum|y) = (.+)"
+        assert [name for name, _ in re.findall(assignment, source)] == ASSIGNMENTS
+        source = re.sub(assignment, r" \1 = wrap(\2, \1_bits, is_signed)", source)
     names = {
-        **heading,
+        **listing.heading,
         "wrap": wrap,
-        "is_signed": heading.get("signed") == "yes",
-        "index_bits": coarse["index_bits"],
-        "coarse": by_index(coarse),
+        "is_signed": listing.heading.get("signed") == "yes",
+        "index_bits": listing.coarse["index_bits"],
+        "coarse": by_index(listing.coarse),
         "correction_tables": [
             (table["row_bits"], table["group_bits"], table["shift"], by_index(table))
-            for table in corrections
+            for table in listing.corrections
         ],
     }
     exec(source, names)
@@ -201,97 +265,88 @@ def by_index(table):
     return dict(enumerate(table["values"]))
 
 
-def is_within_one_unit(formula, x, n, m, y):
-    """Says whether y / 2^m is less than 1 / 2^m from the formula's value at x / 2^n."""
-    if formula in OTHERS:
-        quick, precise = OTHERS[formula]
-        if abs(y - quick(x / 2**n) * 2**m) < 0.999:
-            return True
-        return abs(y - precise(Decimal(x) / 2**n) * 2**m) < 1
-
-    p, q = POWERS[formula]
-    top, bottom = (x, 1 << n) if p > 0 else (1 << n, x)
-    return (y - 1) ** q * bottom < top << (q * m) < (y + 1) ** q * bottom
+def check_sizes(listing):
+    tables = [listing.coarse, *listing.corrections]
+    for table in tables:
+        assert table["entries"] == len(table["values"])
+        assert table["size"] == len(table["values"]) * table["width"]
+        assert all(0 <= value < 1 << table["width"] for value in table["values"])
+    assert listing.total["size"] == sum(table["size"] for table in tables)
+    assert listing.comparison[-1].split()[1:3] == [str(len(tables)), str(listing.total["size"])]
 
 
-def check_max(arguments, written, listing, outputs, is_right, highest):
+def check_wording(target, listing):
+    assert listing.meaning == f"# y / 2^{target.m} is {target.meaning}. Sizes are in bits."
+
+
+def check_signs(target, listing):
+    assert (listing.heading["corrections"] == "subtracted") == target.is_falling
+    assert listing.heading.get("signed") == ("yes" if target.is_signed else None)
+    assert (listing.recipe[-1] == "# " + SIGNED) == target.is_signed
+
+
+def check_outputs(target, options, outputs):
+    """The outputs are those that --outputs prints, within one unit, and within the limit."""
+    lines = printed(target, [*options, "--outputs"]).splitlines()
+    assert len(lines) == len(outputs)
+    for i, y in enumerate(outputs):
+        assert lines[i] == f"{i} {y}", i
+        assert target.is_right(i, y), i
+        assert -target.limit <= y < target.limit, i
+
+
+def check_widths(target, listing, sums, outputs):
+    """The widths are enough at every line of the recipe, and have no bit to spare."""
+    narrow = follow(listing, is_narrow=True)
+    for i, exact in enumerate(zip(sums, outputs)):
+        assert narrow(i) == exact, i
+    assert listing.heading["sum_bits"] == fewest_bits(sums, target.is_signed)
+    assert listing.heading["y_bits"] == fewest_bits(outputs, target.is_signed)
+
+
+def check_cap(target, listing, sums):
+    needs_cap = max(sums) >> listing.heading["guard_bits"] >= target.limit
+    assert listing.heading["cap"] == (target.limit - 1 if needs_cap else "none")
+
+
+def check_max(target, options, listing, outputs, max_output):
     """Compares a run that has --max with the listing and the outputs of the run without it."""
-    arguments += f" --max {highest}"
-    is_accurate = all(is_right(i, highest) for i, y in enumerate(outputs) if y > highest)
-    if not is_accurate or abs(highest) >= 1 << 40:
-        command = [os.environ["PROGRAM"], *arguments.split()]
-        refusal = subprocess.run(command, input="\n".join(written), capture_output=True, text=True)
-        assert (refusal.returncode, refusal.stdout) == (2, "") and "--max" in refusal.stderr, arguments
+    options = [*options, "--max", str(max_output)]
+    is_accurate = all(target.is_right(i, max_output) for i, y in enumerate(outputs) if y > max_output)
+    if not is_accurate or abs(max_output) >= 1 << 40:
+        refusal = run(target, options)
+        assert (refusal.returncode, refusal.stdout) == (2, "") and "--max" in refusal.stderr, options
         return
 
-    capped = [min(y, highest) for y in outputs]
-    if capped != outputs:
-        y_bits = fewest_bits(capped, "signed=yes" in listing)
-        listing = re.sub(r"y_bits=\d+ cap=\S+", f"y_bits={y_bits} cap={highest}", listing)
-    assert run(arguments, written) == listing, arguments
-    lines = run(arguments + " --outputs", written).splitlines()
-    assert lines == [f"{i} {y}" for i, y in enumerate(capped)], arguments
+    capped = [min(y, max_output) for y in outputs]
+    expected = listing.text
+    if max(outputs) > max_output:
+        y_bits = fewest_bits(capped, target.is_signed)
+        expected = re.sub(r"y_bits=\d+ cap=\S+", f"y_bits={y_bits} cap={max_output}", expected)
+    assert printed(target, options) == expected, options
+    lines = printed(target, [*options, "--outputs"]).splitlines()
+    assert lines == [f"{i} {y}" for i, y in enumerate(capped)], options
 
 
 def check(case):
-    function, n, m = case.split()[:3]
-    n, m = int(n), int(m)
-    written = curve_values(function, n, m)
-    arguments = case.replace(function, "curve") if written else case
-    listing = run(arguments, written)
-    heading, coarse, *corrections, total = parse(listing)
-    for table in [coarse, *corrections]:
-        assert table["entries"] == len(table["values"]), case
-        assert table["size"] == len(table["values"]) * table["width"], case
-        assert all(0 <= value < 1 << table["width"] for value in table["values"]), case
-    assert total["size"] == sum(table["size"] for table in [coarse, *corrections]), case
+    name, n, m, *options = case.split()
+    target = (Formula if name in FUNCTIONS else Curve)(name, int(n), int(m))
+    listing = Listing(printed(target, options))
+    check_sizes(listing)
+    check_wording(target, listing)
+    check_signs(target, listing)
 
-    comparison, (meaning, *recipe) = (part.splitlines() for part in listing.split("\n\n")[:2])
-    assert comparison[-1].split()[1:3] == [str(1 + len(corrections)), str(total["size"])], case
-    values = [Fraction(value) * 2**m for value in written]
-    if values:
-        assert meaning == f"# y / 2^{m} is the curve's value at input i. Sizes are in bits.", case
-        assert (heading["corrections"] == "subtracted") == (values[-1] < values[0]), case
-        least, greatest = min(values), max(values)
-        limit = next(1 << k for k in range(41) if -(1 << k) <= least and greatest < 1 << k)
-    else:
-        output_bits, formula, start, input_bits = re.fullmatch(MEANING, meaning).groups()
-        assert (formula, int(start)) == FUNCTIONS[function], case
-        assert (int(input_bits), int(output_bits)) == (n, m), case
-        limit = LIMITS[function] << m if function in LIMITS else math.inf
-
-    is_signed = any(value < 0 for value in values)
-    assert heading.get("signed") == ("yes" if is_signed else None), case
-    assert (recipe[-1] == "# " + SIGNED) == is_signed, case
-
-    def is_right(i, y):
-        if values:
-            return y - 1 < values[i] < y + 1
-        return is_within_one_unit(formula, (int(start) << n) + i, n, m, y)
-
-    exact = follow(recipe, heading, coarse, corrections, is_narrow=False)
-    narrow = follow(recipe, heading, coarse, corrections, is_narrow=True)
-    sums, outputs = [], []
-    lines = run(arguments + " --outputs", written).splitlines()
-    assert len(lines) == 1 << n, case
-    for i, line in enumerate(lines):
-        finished_sum, y = exact(i)
-        assert narrow(i) == (finished_sum, y), (case, i)
-        assert line == f"{i} {y}", (case, i)
-        assert is_right(i, y), (case, i)
-        assert -limit <= y < limit, (case, i)
-        sums.append(finished_sum)
-        outputs.append(y)
-
-    assert heading["sum_bits"] == fewest_bits(sums, is_signed), case
-    assert heading["y_bits"] == fewest_bits(outputs, is_signed), case
-    needs_cap = max(sums) >> heading["guard_bits"] >= limit
-    assert heading["cap"] == (limit - 1 if needs_cap else "none"), case
-
+    sums, outputs = zip(*map(follow(listing, is_narrow=False), range(1 << target.n)))
+    check_outputs(target, options, outputs)
+    check_widths(target, listing, sums, outputs)
+    check_cap(target, listing, sums)
     for step in range(3):
-        check_max(arguments, written, listing, outputs, is_right, max(outputs) - step)
+        check_max(target, options, listing, outputs, max(outputs) - step)
 
 
 if __name__ == "__main__":
+    cases = sys.argv[1:] or CASES
     with ProcessPoolExecutor(4) as pool:
-        list(pool.map(check, sys.argv[1:] or CASES))
+        for case, outcome in [(case, pool.submit(check, case)) for case in cases]:
+            if error := outcome.exception():
+                raise AssertionError(f"the case {case!r} failed") from error
