@@ -1,7 +1,8 @@
-import ./helpers { Formula, curve_target, formulas, single_table }
+import ./helpers { curve_target, formula_target, single_table }
+import ./target { Formula }
 
 // The true values are 256, 204.8, 170.67 and 146.29.
-const recip = Target { function: :recip, input_bits: 2, output_bits: 8 }
+const recip = formula_target(:recip, 2, 8)
 
 // A recipe that gives these outputs before its cap. Its widths hold any that's under 512.
 fn recipe_giving(outputs: [Int], cap: Int? = none) -> Recipe {
@@ -37,9 +38,9 @@ test "an output that's exactly a unit away is refused" {
   }
 }
 
-// For each function, the floors of its four true values in 256ths. Only the first is whole.
-fn floors(function: Formula) -> [Int; 4] {
-  match function {
+// For each formula, the floors of its four true values in 256ths. Only the first is whole.
+fn floors(formula: Formula) -> [Int; 4] {
+  match formula {
     :recip => [256, 204, 170, 146]
     :sqrt => [256, 286, 313, 338]
     :rsqrt => [256, 228, 209, 193]
@@ -47,15 +48,15 @@ fn floors(function: Formula) -> [Int; 4] {
     :log2 => [0, 82, 149, 206]
     :exp2 => [256, 304, 362, 430]
     :sin => [0, 97, 181, 236]
-    :curve => panic("a curve has no formula")
   }
 }
 
-test "every function's outputs are checked, at every input and on both sides" {
-  target = Target { ..recip, function: each(formulas) }
+test "every formula's outputs are checked, at every input and on both sides" {
+  formula = each(Formula.all)
+  target = formula_target(formula, 2, 8)
   input = each(0..4)
   step = each(-1..3)
-  var outputs = floors(target.function)
+  var outputs = floors(formula)
   outputs[input] += step
   if step == 0 or (step == 1 and input > 0) {
     expect checked_outputs(target, recipe_giving(outputs)) == outputs[..]
@@ -77,7 +78,7 @@ test "a listing is judged by what it says" {
 }
 
 // The true values are 0, 0.77, 1.41 and 1.85, and the limit is 2.
-const sine = Target { function: :sin, input_bits: 2, output_bits: 1 }
+const sine = formula_target(:sin, 2, 1)
 
 test "a listing that reaches the limit is refused, unless its cap prevents that" {
   text = listing.text(sine, recipe_giving([0, 1, 1, 2], 1))

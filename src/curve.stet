@@ -42,8 +42,6 @@ fn Curve.new(take values: List<Value>, is_falling: Bool) -> Curve {
   Curve { is_signed: values.any(value => value.floor < 0), values, is_falling, limit_bits }
 }
 
-pub fn Curve.empty() -> Curve { Curve([], false) }
-
 // Returns the fewest bits for which -2^bits <= number < 2^bits.
 pub fn magnitude_bits(number: Int) -> Int {
   claim 0 <= result <= 63

@@ -41,7 +41,7 @@ pub fn Samples.new(target: Target, word_bits: WordBits = 1) -> Samples {
     estimates: parallel.filled_by(target.input_count(), input => target.estimate(input)),
   }
 
-  if target.function is :curve {
+  if target.function is :curve(_) {
     samples.steepest_rows = samples.find_steepest_rows()
     samples.sharpest_cells =
       List.filled_by(target.input_bits + 1, coarse_bits => samples.find_sharpest_cell(coarse_bits))
@@ -292,7 +292,7 @@ fn Samples.steepest_row(self, group: Group) -> Int {
   claim 0 <= result < 1 << group.row_bits
 
   last = (1 << group.row_bits) - 1
-  if @target.function is not :curve {
+  if @target.function is :formula(_) {
     return if @slope(group, 0, 0) > @slope(group, 0, last) { 0 } else { last }
   }
 
@@ -328,8 +328,8 @@ fn Samples.sharpest_cell(self, coarse_bits: BitCount) -> Int {
   claim 0 <= result < 1 << coarse_bits
 
   last = (1 << coarse_bits) - 1
-  if @target.function is not :curve {
-    return if @target.function.bends_most_at_end { last } else { 0 }
+  if @target.function is :formula(formula) {
+    return if formula.bends_most_at_end { last } else { 0 }
   }
 
   cell = @sharpest_cells[coarse_bits]

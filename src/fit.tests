@@ -1,6 +1,7 @@
 import ./check
-import ./helpers { Formula, curve_with_corner, formulas }
+import ./helpers { curve_with_corner, formula_target }
 import ./recipe { Recipe }
+import ./target { Formula }
 
 type Few = Int where 0 <= it <= 7
 data Cut { bits: Few, row_bits: Few }
@@ -52,13 +53,13 @@ fn has_coarse_table(samples: Samples, split: Split) -> Bool {
 }
 
 test "a split fits exactly when some coarse table passes the check" (
-  function: Formula,
+  formula: Formula,
   extra_output_bits: Few,
   coarse_bits: Few,
   guard_bits: GuardBits,
   cuts: List<Cut>,
 ) {
-  target = Target { function, input_bits: 8, output_bits: 3 + extra_output_bits }
+  target = formula_target(formula, 8, 3 + extra_output_bits)
   samples = Samples(target)
   if exact_fit(samples, split_from(coarse_bits, guard_bits, cuts)) is some(design) {
     // The claims about rivals would say nothing if a real design didn't count as one.
@@ -97,7 +98,7 @@ fn exact_fit(samples: Samples, split: Split) -> Design? {
 }
 
 test "a bipartite reciprocal fits, but not with one row of corrections" {
-  target = Target { function: :recip, input_bits: 12, output_bits: 12 }
+  target = formula_target(:recip, 12, 12)
   samples = Samples(target)
   split = Split {
     input_bits: 12,
@@ -113,7 +114,7 @@ test "a bipartite reciprocal fits, but not with one row of corrections" {
 }
 
 test "the full table always fits" {
-  target = Target { function: each(formulas), input_bits: 4, output_bits: each(1, 4, 32) }
+  target = formula_target(each(Formula.all), 4, each(1, 4, 32))
   split = Split { input_bits: 4, coarse_bits: 4, guard_bits: 0, groups: [] }
   design = Samples(target).fit(split) else panic("it should fit")
   _ = check.checked_outputs(target, Recipe(target, design))

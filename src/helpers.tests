@@ -1,12 +1,11 @@
 // The targets and designs that several modules' tests share.
 import ./curve { Curve }
 import ./design { Design, Group, GuardBits, Split, Table }
-import ./target { Function, OutputBits, Target }
+import ./target { Formula, InputBits, OutputBits, Target }
 
-// The functions whose values the program works out for itself.
-pub const formulas: List<Function> = Function.all.filter(function => function is not :curve)
-
-pub type Formula = Function where it is not :curve
+pub fn formula_target(formula: Formula, input_bits: InputBits, output_bits: OutputBits) -> Target {
+  Target { function: :formula(formula), input_bits, output_bits }
+}
 
 // Reads a curve from what would be on standard input.
 pub fn read_curve(text: [u8], needed: Size = 4, output_bits: Size = 0) -> Curve {
@@ -18,10 +17,9 @@ pub fn read_curve(text: [u8], needed: Size = 4, output_bits: Size = 0) -> Curve 
 // Returns the target for these values, of which there have to be 2, 4, 8 or so on.
 pub fn curve_target(values: [Text]) -> Target {
   Target {
-    function: :curve,
+    function: :curve(read_curve(values.join("\n"), values.size)),
     input_bits: values.size.bit_width() - 1,
     output_bits: 0,
-    curve: read_curve(values.join("\n"), values.size),
   }
 }
 

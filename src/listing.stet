@@ -2,7 +2,7 @@
 import scan { Comments, Scanner }
 import ./design { BitCount, Design, Group, GuardBits, Split, Table }
 import ./recipe { Recipe, Width }
-import ./target { Function, InputBits, OutputBits, Target }
+import ./target { InputBits, OutputBits, Target }
 
 const entries_per_line = 8
 
@@ -10,11 +10,11 @@ const entries_per_line = 8
 const max_entry_width = 63 + 31
 
 // What a listing says that it's for. It doesn't have a curve's values.
-pub data Heading { function: Function, input_bits: InputBits, output_bits: OutputBits }
+pub data Heading { function_name: Text, input_bits: InputBits, output_bits: OutputBits }
 
 pub fn Heading.of(target: Target) -> Heading {
   Heading {
-    function: target.function,
+    function_name: target.function.name(),
     input_bits: target.input_bits,
     output_bits: target.output_bits,
   }
@@ -41,22 +41,21 @@ table widths_note(is_signed: Bool) -> Str {
 }
 
 pub fn text(target: Target, recipe: Recipe) -> Text {
-  function = target.function
   design = recipe.design
   split = design.split
-  where_x = if function is :curve {
-    ""
-  } else {
-    ", where x = {function.start} + i / 2^{target.input_bits}"
+  meaning: Text = match target.function {
+    :formula(formula) =>
+      "{formula.expression}, where x = {formula.start} + i / 2^{target.input_bits}"
+    :curve(_) => "the curve's value at input i"
   }
 
   cap = if recipe.cap is some(highest) { "{highest}" } else { "none" }
   var out = """
-    # y / 2^{target.output_bits} is {function.formula}{where_x}. Sizes are in bits.
+    # y / 2^{target.output_bits} is {meaning}. Sizes are in bits.
     {steps}
     # {widths_note(recipe.is_signed)}
 
-    function={function.name} input_bits={target.input_bits} output_bits={target.output_bits}
+    function={target.function.name()} input_bits={target.input_bits} output_bits={target.output_bits}
     guard_bits={split.guard_bits} offset={design.offset} corrections={if design.subtracts { "subtracted" } else { "added" }}
     sum_bits={recipe.sum_bits} y_bits={recipe.y_bits} cap={cap}{if recipe.is_signed { " signed=yes" } else { "" }}
 
@@ -121,11 +120,11 @@ pub fn read(listing: Str) -> (Heading, Recipe) {
 
 fn read_heading(edit scanner: Scanner) -> Heading {
   scanner.expect_token("function=")
-  function = Function.from_name(scanner.eat_until(' ')) else fail scanner.error("unknown function")
+  function_name: Text = scanner.eat_until(' ')
   input_bits = InputBits.of(read_field(edit scanner, "input_bits")) else fail out_of_range(scanner)
   output_bits =
     OutputBits.of(read_field(edit scanner, "output_bits")) else fail out_of_range(scanner)
-  Heading { function, input_bits, output_bits }
+  Heading { function_name, input_bits, output_bits }
 }
 
 fn read_group(edit scanner: Scanner, split: Split) -> Group {

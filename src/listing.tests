@@ -1,7 +1,8 @@
-import ./helpers { formulas, small_design }
+import ./helpers { formula_target, small_design }
 import ./search
+import ./target { Formula }
 
-const recip = Target { function: :recip, input_bits: 4, output_bits: 8 }
+const recip = formula_target(:recip, 4, 8)
 
 fn small_recipe() -> Recipe {
   design = small_design(offset: -100, subtracts: true, guard_bits: 2)
@@ -44,7 +45,7 @@ test "a signed listing says so in its note and after its cap, and reads back" {
 }
 
 test "each finalist reads back as it was" {
-  target = Target { function: each(formulas), input_bits: each(1, 7), output_bits: each(1, 9, 32) }
+  target = formula_target(each(Formula.all), each(1, 7), each(1, 9, 32))
 
   for design in search.finalists(target, 3) {
     recipe = Recipe(target, design)

@@ -9,7 +9,20 @@ import ./listing
 import ./recipe { Recipe }
 import ./search { TableCount }
 import ./target {
-  Function, InputBits, Target, is_below_limit, is_within_max, is_within_one_unit, max_output_bits,
+  Formula, Function, InputBits, Target, is_below_limit, is_within_max, is_within_one_unit,
+  max_output_bits,
+}
+
+// What FUNCTION may be. Each names a formula, but for `curve`, whose values have yet to be read.
+table FunctionName | formula: Formula? {
+  recip            | :recip
+  sqrt             | :sqrt
+  rsqrt            | :rsqrt
+  cbrt             | :cbrt
+  log2             | :log2
+  exp2             | :exp2
+  sin              | :sin
+  curve            | none
 }
 
 type MaxOutput = Int where -(1 << 40) < it < 1 << 40, "has to be less than 2^40 from zero"
@@ -18,13 +31,14 @@ type MaxOutput = Int where -(1 << 40) < it < 1 << 40, "has to be less than 2^40 
 // `smalltables curve INPUT_BITS OUTPUT_BITS < FILE` does that for a curve of your own. It reads
 // 2^INPUT_BITS values from standard input, one to a line, which may rise or fall but not both.
 data Options {
-  function: Function,  // recip, sqrt, rsqrt, cbrt, log2 on [1, 2); exp2, sin on [0, 1); or curve
-  input_bits: InputBits,  // the bits after the point in x, up to 20
-  output_bits: Int,  // the bits after the point in the result, up to 32; a curve may have 0
+  // recip, sqrt, rsqrt, cbrt, log2 on [1, 2); exp2, sin on [0, 1); or curve
+  function: FunctionName,
+  input_bits: InputBits,   // the bits after the point in x, up to 20
+  output_bits: Int,        // the bits after the point in the result, up to 32; a curve may have 0
   tables: TableCount = 4,  // the most tables to use, counting the coarse one
-  word: WordBits = 1,  // round each entry's width up to a multiple of this, such as 8
+  word: WordBits = 1,      // round each entry's width up to a multiple of this, such as 8
   max: MaxOutput? = none,  // the highest output, in units; at least the top value, rounded down
-  outputs: Bool,  // print each input and its checked output, in place of the tables
+  outputs: Bool,           // print each input and its checked output, in place of the tables
 }
   where function is :curve or 1 <= output_bits <= max_output_bits,
     "OUTPUT_BITS: has to be from 1 to 32",
@@ -81,9 +95,9 @@ fn report(target: Target, options: Options) -> Text {
   }
 
   // A curve's outputs need no more bits than its values, and have a sign only if those do.
-  claim if not options.outputs and target.function is :curve {
+  claim if not options.outputs and target.function is :curve(given) {
     every input in 0..1 << target.input_bits {
-      needs_no_more_bits(target.curve, listing.read(result).1.output(input))
+      needs_no_more_bits(given, listing.read(result).1.output(input))
     }
   }
 
@@ -102,7 +116,7 @@ fn report(target: Target, options: Options) -> Text {
       identical(checked, target) and result == output_lines(outputs) and every output in outputs {
         is_below_limit(target, output)
           and is_within_max(options.max, output)
-          and if target.function is :curve { needs_no_more_bits(target.curve, output) }
+          and if target.function is :curve(given) { needs_no_more_bits(given, output) }
       }
     }
   }
@@ -144,11 +158,12 @@ fn main() -> u8 {
   // A report is made only for the function and widths that were asked for.
   claim before report(target, options) {
     any cli.read<Options>(_, _, _, _, _) returned asked { asked == options }
-      and target.function == options.function
+      and target.function.name() == options.function.name
       and target.input_bits == options.input_bits
       and target.output_bits == options.output_bits
       and if options.function is :curve {
-        any read_curve(_) returned given { identical(given, target.curve) }
+        target.function is :curve(used)
+          and any read_curve(_) returned given { identical(given, used) }
       }
   }
 
@@ -169,18 +184,13 @@ fn main() -> u8 {
   }
 
   options = cli.read<Options>("smalltables") catch e { return cli.report(e) }
-  var given = Curve.empty()
-  if options.function is :curve {
-    given = read_curve(options) catch e { return io.report(2, "smalltables: {e}") }
+  function: Function = if options.function.formula is some(formula) {
+    :formula(formula)
+  } else {
+    :curve(read_curve(options) catch e { return io.report(2, "smalltables: {e}") })
   }
 
-  target = Target {
-    function: options.function,
-    input_bits: options.input_bits,
-    output_bits: options.output_bits,
-    curve: given,
-  }
-
+  target = Target { function, input_bits: options.input_bits, output_bits: options.output_bits }
   check.check_max(target, options.max) catch e {
     return cli.report(cli.invalid("smalltables", "--max: {e}"))
   }

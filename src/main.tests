@@ -1,5 +1,6 @@
 // What the tests of the whole command share. They're in command/, with a file for each subject.
 import server/scenarios { CommandResult, run_command }
+import ./helpers { formula_target }
 
 // Runs the real main on a simulated machine.
 pub fn run(arguments: Str, input: [u8] = []) -> CommandResult {
@@ -10,14 +11,15 @@ pub fn run(arguments: Str, input: [u8] = []) -> CommandResult {
 
 // Returns what --outputs prints for a formula. It needs no machine, so a test can try thousands.
 pub fn printed_outputs(
-  function: Function,
+  formula: Formula,
   input_bits: InputBits,
   output_bits: Int,
   tables: TableCount = 4,
   word: WordBits = 1,
 ) -> Text {
+  function = FunctionName.from_name(formula.name) else panic("the command takes each formula")
   options = Options { function, input_bits, output_bits, tables, word, outputs: true }
-  report(Target { function, input_bits, output_bits }, options)
+  report(formula_target(formula, input_bits, output_bits), options)
 }
 
 // Puts each of the words on a line of its own, as a curve's values have to be.

@@ -1,23 +1,19 @@
-import ./helpers { curve_target, single_table }
-import ./target { Function }
+import ./helpers { curve_target, formula_target, single_table }
+import ./target { Formula }
 
 // The recipe for a single table, with two input bits, three output bits and one guard bit.
-fn recipe_for(function: Function, sums: [Int], max_output: Int? = none) -> Recipe {
-  Recipe(
-    Target { function, input_bits: 2, output_bits: 3 },
-    single_table(sums, guard_bits: 1),
-    max_output,
-  )
+fn recipe_for(formula: Formula, sums: [Int], max_output: Int? = none) -> Recipe {
+  Recipe(formula_target(formula, 2, 3), single_table(sums, guard_bits: 1), max_output)
 }
 
 test "there's a cap only if an output would reach the limit, wherever that is" {
-  (function, limit) = each((Function.sin, 8), (Function.log2, 8), (Function.exp2, 16))
+  (formula, limit) = each((Formula.sin, 8), (Formula.log2, 8), (Formula.exp2, 16))
   input = each(0..4)
   var sums = [0; 4]
   sums[input] = 2 * limit - 1
-  expect recipe_for(function, sums).cap is none
+  expect recipe_for(formula, sums).cap is none
   sums[input] += 1
-  expect recipe_for(function, sums).cap == limit - 1
+  expect recipe_for(formula, sums).cap == limit - 1
 }
 
 test "the other functions never have a cap" {
@@ -30,17 +26,17 @@ test "a cap changes only the outputs above it" {
 }
 
 test "the widths are the fewest bits that hold the highest sum, and the highest output" {
-  (function, highest_sum, sum_bits, y_bits) = each(
-    (Function.sin, 7, 3, 2),
-    (Function.sin, 8, 4, 3),
-    (Function.sin, 15, 4, 3),
-    (Function.sin, 16, 5, 3),
-    (Function.recip, 16, 5, 4),
+  (formula, highest_sum, sum_bits, y_bits) = each(
+    (Formula.sin, 7, 3, 2),
+    (Formula.sin, 8, 4, 3),
+    (Formula.sin, 15, 4, 3),
+    (Formula.sin, 16, 5, 3),
+    (Formula.recip, 16, 5, 4),
   )
 
   var sums = [1; 4]
   sums[each(0..4)] = highest_sum
-  recipe = recipe_for(function, sums)
+  recipe = recipe_for(formula, sums)
   expect recipe.sum_bits == sum_bits and recipe.y_bits == y_bits
 }
 
@@ -63,13 +59,13 @@ test "a signed curve's widths are the fewest bits in two's complement, after the
 }
 
 test "a maximum is the cap only if an output would be above it, wherever that is" {
-  function = each(Function.sin, Function.recip)
+  formula = each(Formula.sin, Formula.recip)
   input = each(0..4)
   var sums = [0; 4]
   sums[input] = 11
-  expect recipe_for(function, sums, 5) == recipe_for(function, sums)
+  expect recipe_for(formula, sums, 5) == recipe_for(formula, sums)
   sums[input] = 12
-  expect recipe_for(function, sums, 5).cap == 5
+  expect recipe_for(formula, sums, 5).cap == 5
 }
 
 test "of the limit and a maximum, the lower one gives the cap" {

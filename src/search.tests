@@ -1,13 +1,10 @@
 import ./check
-import ./helpers { curve_target, curve_with_corner, formulas }
+import ./helpers { curve_target, curve_with_corner, formula_target }
 import ./recipe { Recipe }
+import ./target { Formula }
 
 test "each finalist passes the check, and has more tables and less memory than the last" {
-  target = Target {
-    function: each(formulas),
-    input_bits: each(1, 2, 7),
-    output_bits: each(1, 7, 32),
-  }
+  target = formula_target(each(Formula.all), each(1, 2, 7), each(1, 7, 32))
 
   designs = finalists(target, 3)
   expect designs[0].corrections.is_empty()
@@ -22,13 +19,12 @@ test "each finalist passes the check, and has more tables and less memory than t
 }
 
 test "input bits that the output can't show are left out of the table" {
-  [design] =
-    finalists(Target { function: :sqrt, input_bits: 10, output_bits: 4 }, 1) else panic("one table")
+  [design] = finalists(formula_target(:sqrt, 10, 4), 1) else panic("one table")
   expect design.split.coarse_bits == 3
 }
 
 test "more tables may be allowed than there are bits" {
-  target = Target { function: :recip, input_bits: 4, output_bits: 8 }
+  target = formula_target(:recip, 4, 8)
   expect finalists(target, Int.max_value()) == finalists(target, 5)
 }
 
@@ -77,12 +73,12 @@ fn with_each_next_group(split: Split) -> List<Split> {
 test "the search finds what fitting every split finds" {
   (input_bits, max_tables) = each((1, 4), (3, 4), (5, 4), (7, 3), (10, 2))
   output_bits = each(1, input_bits, input_bits + 3, 32)
-  target = Target { function: each(formulas), input_bits, output_bits }
+  target = formula_target(each(Formula.all), input_bits, output_bits)
   expect finalists(target, max_tables) == plain_finalists(target, max_tables)
 }
 
 test "with whole words, each width is rounded up before the splits are compared" {
-  target = Target { function: each(:recip, :sin), input_bits: 7, output_bits: each(6, 9, 32) }
+  target = formula_target(each(:recip, :sin), 7, each(6, 9, 32))
   word_bits = each(8, 32)
   designs = finalists(target, 3, word_bits)
   expect designs == plain_finalists(target, 3, word_bits)
@@ -93,7 +89,7 @@ test "with whole words, each width is rounded up before the splits are compared"
 
 // A comparison with the plain search only notices a bad shortcut if it loses a winner.
 test "no shortcut rules out a split that fits, or overstates its size" {
-  target = Target { function: each(formulas), input_bits: 6, output_bits: each(2, 6, 9) }
+  target = formula_target(each(Formula.all), 6, each(2, 6, 9))
   expect_sound_shortcuts(target, each(0..3))
 }
 

@@ -11,28 +11,35 @@ pub const max_output_bits = 32
 pub type InputBits = Int where 1 <= it <= max_input_bits, "has to be from 1 to 20"
 pub type OutputBits = Int where 0 <= it <= max_output_bits
 
-// x runs from `start` up to, but not including, `start + 1`. Each function only rises or only falls
-// there, which the search relies on. A curve has no x, as its values are given.
-pub table Function | formula: Str    | start: Int = 0 | bends_most_at_end: Bool = false {
-  recip            | "1/x"           | 1              | false
-  sqrt             | "sqrt(x)"       | 1              | false
-  rsqrt            | "1/sqrt(x)"     | 1              | false
-  cbrt             | "cbrt(x)"       | 1              | false
-  log2             | "log2(x)"       | 1              | false
-  exp2             | "2^x"           | 0              | true
-  sin              | "sin(x pi / 2)" | 0              | true
-  curve            | "the curve's value at input i"
+// A function whose values the program works out for itself. x runs from `start` up to, but not
+// including, `start + 1`. Each only rises or only falls there, which the search relies on.
+pub table Formula | expression: Str | start: Int | is_falling: Bool | bends_most_at_end: Bool {
+  recip           | "1/x"           | 1          | true             | false
+  sqrt            | "sqrt(x)"       | 1          | false            | false
+  rsqrt           | "1/sqrt(x)"     | 1          | true             | false
+  cbrt            | "cbrt(x)"       | 1          | false            | false
+  log2            | "log2(x)"       | 1          | false            | false
+  exp2            | "2^x"           | 0          | false            | true
+  sin             | "sin(x pi / 2)" | 0          | false            | true
 }
 
-// The input i stands for x = start + i / 2^input_bits, and the output y for y / 2^output_bits.
-pub data Target {
-  function: Function,
-  input_bits: InputBits,
-  output_bits: OutputBits,
-  curve: Curve = Curve.empty(),
+// For a formula, the input i stands for x = start + i / 2^input_bits. A curve has a value for each.
+pub type Function = formula(Formula) | curve(Curve)
+
+// What the command line and the listing call the function.
+pub fn Function.name(self) -> Str {
+  match self {
+    :formula(formula) => formula.name
+    :curve(_) => "curve"
+  }
 }
-  where curve.values.size == if function is :curve { 1 << input_bits } else { 0 },
-    function is :curve or output_bits >= 1
+
+// The output y stands for y / 2^output_bits.
+pub data Target { function: Function, input_bits: InputBits, output_bits: OutputBits }
+  where match function {
+    :formula(_) => output_bits >= 1
+    :curve(curve) => curve.values.size == 1 << input_bits
+  }
 
 // The true value in output units, rounded down and up. These are the only outputs that are less
 // than one unit from it. They're equal if it's a whole number.
@@ -42,29 +49,36 @@ pub fn Target.input_count(self) -> Size { 1 << @input_bits }
 
 pub fn Target.is_falling(self) -> Bool {
   match @function {
-    :recip | :rsqrt => true
-    :sqrt | :cbrt | :log2 | :exp2 | :sin => false
-    :curve => @curve.is_falling
+    :formula(formula) => formula.is_falling
+    :curve(curve) => curve.is_falling
   }
 }
 
 // Returns true if any true value is below zero.
-pub fn Target.is_signed(self) -> Bool { @function is :curve and @curve.is_signed }
+pub fn Target.is_signed(self) -> Bool { @function is :curve(curve) and curve.is_signed }
 
 // Returns the number that every output has to be below, if the function has one.
 pub fn Target.limit(self) -> Int? {
   match @function {
-    :log2 | :sin => 1 << @output_bits
-    :exp2 => 2 << @output_bits
-    :curve => 1 << @curve.limit_bits
-    :recip | :sqrt | :rsqrt | :cbrt => none
+    :formula(:log2 | :sin) => 1 << @output_bits
+    :formula(:exp2) => 2 << @output_bits
+    :formula(:recip | :sqrt | :rsqrt | :cbrt) => none
+    :curve(curve) => 1 << curve.limit_bits
   }
 }
 
 // Returns the value in output units, roughly. It may guide a search, but never judges an output.
 pub fn Target.estimate(self, input: Int) -> F64 {
-  x = F64(@function.start) + F64(input) / F64(@input_count())
-  value = match @function {
+  match @function {
+    :formula(formula) => formula.at(F64(input) / F64(@input_count())) * F64(1 << @output_bits)
+    :curve(curve) => curve.values[input].estimate
+  }
+}
+
+// Returns the formula's value, roughly, at that fraction of the way through its range.
+fn Formula.at(self, fraction: F64) -> F64 {
+  x = F64(@start) + fraction
+  match self {
     :recip => 1.0 / x
     :sqrt => x.sqrt()
     :rsqrt => 1.0 / x.sqrt()
@@ -72,10 +86,7 @@ pub fn Target.estimate(self, input: Int) -> F64 {
     :log2 => x.log2()
     :exp2 => x.exp2()
     :sin => (x * pi / 2.0).sin()
-    :curve => return @curve.values[input].estimate
   }
-
-  value * F64(1 << @output_bits)
 }
 
 // Says that y - 1 < f(x) < y + 1, in output units. For a root, both sides are raised to its degree.
@@ -88,14 +99,14 @@ pub spec fn is_within_one_unit(target: Target, input: Int, y: Int) -> Bool {
   above = y + 1
   t = input << (series.fraction_bits - target.input_bits)
   match target.function {
-    :recip => below * x < u * d < above * x
-    :sqrt => below >= 0 and below * below * d < u * u * x < above * above * d
-    :rsqrt => below >= 0 and below * below * x < u * u * d < above * above * x
-    :cbrt => below * below * below * d < u * u * u * x < above * above * above * d
-    :log2 => surrounds(target, input, below, above, series.log2(t))
-    :exp2 => surrounds(target, input, below, above, series.exp2(t))
-    :sin => surrounds(target, input, below, above, series.sin(t))
-    :curve => target.curve.values.get(input) is some(value) and value.floor <= y <= value.ceiling
+    :formula(:recip) => below * x < u * d < above * x
+    :formula(:sqrt) => below >= 0 and below * below * d < u * u * x < above * above * d
+    :formula(:rsqrt) => below >= 0 and below * below * x < u * u * d < above * above * x
+    :formula(:cbrt) => below * below * below * d < u * u * u * x < above * above * above * d
+    :formula(:log2) => surrounds(target, input, below, above, series.log2(t))
+    :formula(:exp2) => surrounds(target, input, below, above, series.exp2(t))
+    :formula(:sin) => surrounds(target, input, below, above, series.sin(t))
+    :curve(curve) => curve.values.get(input) is some(value) and value.floor <= y <= value.ceiling
   }
 }
 
@@ -111,10 +122,10 @@ spec fn surrounds(target: Target, input: Int, below: Int, above: Int, value: Int
 // those values need.
 pub spec fn is_below_limit(target: Target, y: Int) -> Bool {
   match target.function {
-    :log2 | :sin => y < 1 << target.output_bits
-    :exp2 => y < 2 << target.output_bits
-    :curve => y < 1 << target.curve.limit_bits
-    :recip | :sqrt | :rsqrt | :cbrt => true
+    :formula(:log2 | :sin) => y < 1 << target.output_bits
+    :formula(:exp2) => y < 2 << target.output_bits
+    :formula(:recip | :sqrt | :rsqrt | :cbrt) => true
+    :curve(curve) => y < 1 << curve.limit_bits
   }
 }
 
@@ -140,14 +151,18 @@ pub fn Target.reference(self, input: Int) -> Reference {
 
   // An equation has its roots and fractions multiplied out, as y^degree * scale = goal.
   match @function {
-    :recip => @solve(input, Equation { degree: 1, scale: x, goal: y_one * x_one })
-    :sqrt => @solve(input, Equation { degree: 2, scale: x_one, goal: y_one * y_one * x })
-    :rsqrt => @solve(input, Equation { degree: 2, scale: x, goal: y_one * y_one * x_one })
-    :cbrt => @solve(input, Equation { degree: 3, scale: x_one, goal: y_one * y_one * y_one * x })
-    :log2 => @round_series(input, series.log2(t))
-    :exp2 => @round_series(input, series.exp2(t))
-    :sin => @round_series(input, series.sin(t))
-    :curve => Reference { floor: @curve.values[input].floor, ceiling: @curve.values[input].ceiling }
+    :formula(:recip) => @solve(input, Equation { degree: 1, scale: x, goal: y_one * x_one })
+    :formula(:sqrt) => @solve(input, Equation { degree: 2, scale: x_one, goal: y_one * y_one * x })
+    :formula(:rsqrt) => @solve(input, Equation { degree: 2, scale: x, goal: y_one * y_one * x_one })
+    :formula(:cbrt) =>
+      @solve(input, Equation { degree: 3, scale: x_one, goal: y_one * y_one * y_one * x })
+    :formula(:log2) => @round_series(input, series.log2(t))
+    :formula(:exp2) => @round_series(input, series.exp2(t))
+    :formula(:sin) => @round_series(input, series.sin(t))
+    :curve(curve) => Reference {
+      floor: curve.values[input].floor,
+      ceiling: curve.values[input].ceiling,
+    }
   }
 }
 

@@ -1,12 +1,12 @@
-import ./helpers { Formula, curve_target, formulas }
+import ./helpers { curve_target, formula_target }
 
 fn rounded(
-  function: Function,
+  formula: Formula,
   input_bits: InputBits,
   output_bits: OutputBits,
   input: Int,
 ) -> (Int, Int) {
-  reference = Target { function, input_bits, output_bits }.reference(input)
+  reference = formula_target(formula, input_bits, output_bits).reference(input)
   (reference.floor, reference.ceiling)
 }
 
@@ -30,12 +30,12 @@ test "a whole value allows only itself" {
 type FormulaBits = OutputBits where it >= 1
 
 test "a reference is the rounded value of the floating-point function" (
-  function: Formula,
+  formula: Formula,
   input_bits: InputBits,
   output_bits: FormulaBits,
   bits: u32,
 ) {
-  target = Target { function, input_bits, output_bits }
+  target = formula_target(formula, input_bits, output_bits)
   input = Int(bits) % target.input_count()
   reference = target.reference(input)
   expect reference.ceiling - reference.floor is 0 | 1
@@ -45,7 +45,7 @@ test "a reference is the rounded value of the floating-point function" (
 }
 
 test "each function only rises or only falls" {
-  target = Target { function: each(formulas), input_bits: 8, output_bits: 32 }
+  target = formula_target(each(Formula.all), 8, 32)
   for input in 1..256 {
     expect (target.reference(input).floor < target.reference(input - 1).floor)
       == target.is_falling()
@@ -53,8 +53,8 @@ test "each function only rises or only falls" {
 }
 
 test "the lowest maximum is the highest true value, rounded down" {
-  expect Target { function: :recip, input_bits: 6, output_bits: 6 }.lowest_max() == 64
-  expect Target { function: :cbrt, input_bits: 6, output_bits: 6 }.lowest_max() == 80  // 80.42
+  expect formula_target(:recip, 6, 6).lowest_max() == 64
+  expect formula_target(:cbrt, 6, 6).lowest_max() == 80  // 80.42
   expect curve_target(["0", "999.99999999999999999999"]).lowest_max() == 999
   expect curve_target(["1000", "0"]).lowest_max() == 1000
   expect curve_target(["-1e-999", "-7"]).lowest_max() == -1

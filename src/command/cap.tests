@@ -1,18 +1,18 @@
 // The cap, which keeps the outputs below a formula's limit, below a curve's, and within --max.
 import server/scenarios { CommandResult }
 import ../main { listed, numbered, one_to_a_line, printed_outputs, run }
-import ../target { Function }
+import ../target { Formula }
 
 with scenarios
 
 // A formula's limit
 
 test "no output reaches the limit, whatever the widths and options" {
-  (function, limit) = each((Function.sin, 1), (Function.log2, 1), (Function.exp2, 2))
+  (formula, limit) = each((Formula.sin, 1), (Formula.log2, 1), (Formula.exp2, 2))
   (tables, word) = each((1, 1), (2, 1), (4, 1), (4, 8))
   for input_bits in 1..=8 {
     for output_bits in 1..=10 {
-      for line in printed_outputs(function, input_bits, output_bits, tables, word).lines() {
+      for line in printed_outputs(formula, input_bits, output_bits, tables, word).lines() {
         expect line.cut(' ').1?.to_int() is some(output) and output < limit << output_bits
       }
     }

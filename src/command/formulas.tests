@@ -1,8 +1,8 @@
 // The listing that the command prints for a formula, and the options that shape it.
 import server/scenarios { CommandResult }
-import ../helpers { formulas }
 import ../listing
 import ../main { listed, printed_outputs, run }
+import ../target { Formula }
 
 with scenarios
 
@@ -151,10 +151,10 @@ test "--outputs prints what the printed tables give" {
 
 // slow/every_width.sh does this for the wider inputs too.
 test "there's a design for every formula and pair of widths, up to 8 input bits" {
-  function = each(formulas)
+  formula = each(Formula.all)
   for input_bits in 1..=8 {
     for output_bits in 1..=32 {
-      expect printed_outputs(function, input_bits, output_bits).lines().size == 1 << input_bits
+      expect printed_outputs(formula, input_bits, output_bits).lines().size == 1 << input_bits
     }
   }
 }
