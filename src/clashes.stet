@@ -102,7 +102,7 @@ fn Samples.range_at(self, split: Split, place: Place) -> Range {
     half = group.row_length()
     value = (place.position >> group.shift) % (1 << group.bits)
     column = if value >= half { value - half } else { half - 1 - value }
-    entry = correction_entry(@slope(group, split.guard_bits, row), column)
+    entry = correction_entry(@shape.slope(group, split.guard_bits, row), column)
     proof shifts_add(place.position, group.shift, group.bits)
     prove entry == @slope_entry(group, split.guard_bits, row, column)
     sum += sign * if value >= half { entry } else { ~entry }
@@ -128,7 +128,7 @@ fn Samples.worst_clash(self, split: Split) -> Clash {
   var sums = List<Int>(), highest_low = Int.min_value(), lowest_high = Int.max_value()
   var highest_cell = 0, lowest_cell = 0
   for step in 0..1 << split.coarse_bits {
-    cell = @cell_at(split, step)
+    cell = @shape.cell_at(split.coarse_bits, step)
     @add_up_corrections(split, cell, edit sums)
     range = @coarse_range(split, cell, sums, 0, last_tail) else return @worst_clash_in(split, cell)
     if range.low > highest_low { highest_cell = cell }

@@ -7,6 +7,7 @@
 // An input's tail is the value of its ignored bits, which are the ones below the split's groups.
 import parallel
 import ./design { BitCount, Design, Group, GuardBits, Split, Table, WordBits }
+import ./shape { Shape }
 import ./target { Reference, Target, has_no_gaps, is_within_one_unit, max_input_bits }
 
 part clashes, proofs/fit
@@ -19,9 +20,7 @@ pub type Samples {
   pub readonly target: Target,
   word_bits: WordBits,
   references: List<Reference>,
-  estimates: List<F64>,
-  steepest_rows: Map<Group, Int> = Map(),  // only for a curve
-  sharpest_cells: List<Int> = [],          // only for a curve, by the number of coarse bits
+  shape: Shape,
 }
   claim @references.size == 1 << @target.input_bits
 
@@ -34,17 +33,11 @@ pub fn Samples.new(target: Target, word_bits: WordBits = 1) -> Samples {
     if result.is_tried(design) and design.is_right_for(target) { result.is_rival(design) }
   }
 
-  var samples = Samples {
+  samples = Samples {
     target,
     word_bits,
     references: parallel.filled_by(target.input_count(), input => target.reference(input)),
-    estimates: parallel.filled_by(target.input_count(), input => target.estimate(input)),
-  }
-
-  if target.function is :curve(_) {
-    samples.steepest_rows = samples.find_steepest_rows()
-    samples.sharpest_cells =
-      List.filled_by(target.input_bits + 1, coarse_bits => samples.find_sharpest_cell(coarse_bits))
+    shape: Shape(target),
   }
 
   prove every design: Design {
@@ -95,7 +88,7 @@ spec fn Samples.slope_entry(
 ) -> Int {
   opaque
   if not (0 <= row < 1 << 20 and 0 <= column < 1 << 20) { return 0 }
-  if @slope(group, guard_bits, row) returns slope {
+  if @shape.slope(group, guard_bits, row) returns slope {
     if correction_entry(slope, column) returns entry { return entry }
   }
 
@@ -191,7 +184,9 @@ pub fn Samples.may_fit(self, split: Split, clashes: Clashes) -> Bool {
 
   tails = sample_tails(split)
   for step in 0..cell_count {
-    if not @may_fit_cell(split, @cell_at(split, step), tails, edit sums) { return false }
+    if not @may_fit_cell(split, @shape.cell_at(split.coarse_bits, step), tails, edit sums) {
+      return false
+    }
   }
 
   true
@@ -273,9 +268,9 @@ pub fn Samples.least_correction_size(self, group: Group, guard_bits: GuardBits) 
     if @is_table_for(group, guard_bits, values) { result <= values.entries.size * values.width }
   }
 
-  row = @steepest_row(group)
+  row = @shape.steepest_row(group)
   column = group.row_length() - 1
-  entry = correction_entry(@slope(group, guard_bits, row), column)
+  entry = correction_entry(@shape.slope(group, guard_bits, row), column)
   prove entry == @slope_entry(group, guard_bits, row, column)
   proof entry_is_at(row, column, group.row_bits, group.bits - 1)
   prove every values: Table {
@@ -285,68 +280,6 @@ pub fn Samples.least_correction_size(self, group: Group, guard_bits: GuardBits) 
   }
 
   @width_for(entry) * group.entry_count()
-}
-
-// A formula is steepest at one of its ends, but a curve may be steepest anywhere.
-fn Samples.steepest_row(self, group: Group) -> Int {
-  claim 0 <= result < 1 << group.row_bits
-
-  last = (1 << group.row_bits) - 1
-  if @target.function is :formula(_) {
-    return if @slope(group, 0, 0) > @slope(group, 0, last) { 0 } else { last }
-  }
-
-  row = @steepest_rows.get(group) else panic("every group has been looked at")
-  if row < 0 or row > last { panic("it's one of the group's rows") }
-  row
-}
-
-// Looks at every row of every group. That's about four slopes for each input.
-fn Samples.find_steepest_rows(self) -> Map<Group, Int> {
-  var rows = Map<Group, Int>()
-  for row_bits in 0..@target.input_bits {
-    for bits in 1..=@target.input_bits - row_bits {
-      for shift in 0..=@target.input_bits - row_bits - bits {
-        group = Group { bits, shift, row_bits }
-        slopes = List.filled_by(1 << row_bits, row => @slope(group, 0, row))
-        rows[group] = slopes.find_max_by(slope => slope) else panic("a table has a row")
-      }
-    }
-  }
-
-  rows
-}
-
-// Cells are tried from the one that bends most, since a split that's going to fail usually fails
-// there. The cells that share its top bits, and so its rows, come next.
-fn Samples.cell_at(self, split: Split, step: Int) -> Int {
-  @sharpest_cell(split.coarse_bits) ^ step
-}
-
-// A formula bends most at one of its ends, but a curve may bend most anywhere.
-fn Samples.sharpest_cell(self, coarse_bits: BitCount) -> Int {
-  claim 0 <= result < 1 << coarse_bits
-
-  last = (1 << coarse_bits) - 1
-  if @target.function is :formula(formula) {
-    return if formula.bends_most_at_end { last } else { 0 }
-  }
-
-  cell = @sharpest_cells[coarse_bits]
-  if cell < 0 or cell > last { panic("it's one of the split's cells") }
-  cell
-}
-
-// Returns the cell whose middle is furthest from the line between its ends. A corner shows in that
-// however near it is to one of those ends.
-fn Samples.find_sharpest_cell(self, coarse_bits: BitCount) -> Int {
-  size = 1 << (@target.input_bits - coarse_bits)
-  bends = List.filled_by(1 << coarse_bits, cell => {
-    values = @estimates[cell * size..(cell + 1) * size]
-    ((values[0] + values[size - 1]) - (values[(size - 1) / 2] + values[size / 2])).abs()
-  })
-
-  bends.find_max_by(bend => bend) else panic("a split has a cell")
 }
 
 fn Samples.width_for(self, largest_entry: Int) -> Int {
@@ -366,7 +299,7 @@ fn Samples.correction_table(self, group: Group, guard_bits: GuardBits) -> Table 
 
   var entries = List<Int>()
   for row in 0..1 << group.row_bits {
-    slope = @slope(group, guard_bits, row)
+    slope = @shape.slope(group, guard_bits, row)
     for column in 0..group.row_length() {
       invariant entries.size == (row << (group.bits - 1)) + column
       invariant @follows_slope(group, guard_bits, entries)
@@ -377,19 +310,6 @@ fn Samples.correction_table(self, group: Group, guard_bits: GuardBits) -> Table 
   }
 
   Table { width: @width_for(entries.max() else panic("a table has a row")), entries }
-}
-
-// Returns how far the sum should move for each step of the group, ignoring the sign. It's the mean
-// of the slopes at the two ends of the row's inputs, so it's equally wrong at both.
-fn Samples.slope(self, group: Group, guard_bits: GuardBits, row: Int) -> F64 {
-  row_inputs = 1 << (@target.input_bits - group.row_bits)
-  steps = (1 << group.bits) - 1
-  distance = steps << group.shift
-  left = row * row_inputs
-  right = left + row_inputs - (1 << (group.bits + group.shift))
-  rise = (@estimates[left + distance] - @estimates[left])
-    + (@estimates[right + distance] - @estimates[right])
-  rise.abs() * F64(1 << guard_bits) / F64(2 * steps)
 }
 
 // Rounding down gives the nearest entry, since an entry t stands for t + 1/2.
@@ -415,12 +335,12 @@ fn Samples.coarse_ranges(self, split: Split) -> List<Range>? {
     invariant every rival: Design {
       if @is_rival(rival) and rival.split == split {
         every at, range in ranges {
-          range.low <= base_of(rival, @cell_at(split, at)) <= range.high
+          range.low <= base_of(rival, @shape.cell_at(split.coarse_bits, at)) <= range.high
         }
       }
     }
 
-    cell = @cell_at(split, step)
+    cell = @shape.cell_at(split.coarse_bits, step)
     prove every rival: Design {
       if @is_rival(rival) and rival.split == split {
         @suits(split, cell, 0, last_tail, Base { value: base_of(rival, cell) })
@@ -433,8 +353,7 @@ fn Samples.coarse_ranges(self, split: Split) -> List<Range>? {
     ranges.push(try @coarse_range(split, cell, sums, 0, last_tail))
   }
 
-  // `cell_at` is its own inverse.
-  List.filled_by(count, cell => ranges[@cell_at(split, cell)])
+  List.filled_by(count, cell => ranges[@shape.step_for(split.coarse_bits, cell)])
 }
 
 // Returns the coarse entries that suit the cell's inputs whose tails are from `first_tail` to
@@ -492,7 +411,7 @@ fn Samples.add_up_corrections(self, split: Split, cell: Int, edit sums: List<Int
     invariant sums.size == 1 << (split.bits_below(0) - split.bits_below(done))
     invariant every index, sum in sums { sum == @total(split, done, cell, index) }
 
-    slope = @slope(group, split.guard_bits, cell >> (split.coarse_bits - group.row_bits))
+    slope = @shape.slope(group, split.guard_bits, cell >> (split.coarse_bits - group.row_bits))
     half = group.row_length()
     count = sums.size
     sums.grow_to(count << group.bits, 0)
