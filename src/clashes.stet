@@ -114,10 +114,7 @@ fn Samples.range_at(self, split: Split, place: Place) -> Range {
 // The same, given what the corrections add there.
 fn Samples.range_for(self, split: Split, place: Place, correction: Int) -> Range {
   reference = @references[(place.cell << split.cell_bits()) + place.position]
-  Range {
-    low: (reference.floor << split.guard_bits) - correction,
-    high: ((reference.ceiling + 1) << split.guard_bits) - 1 - correction,
-  }
+  allowed_entries(reference, split.guard_bits, correction)
 }
 
 // Returns the worst clash in the first cell that no entry suits, or else the worst between cells.

@@ -390,12 +390,27 @@ fn Samples.coarse_range(
     start = (cell << split.cell_bits()) + (index << ignored_bits)
     first = @references[start + first_tail]
     last = @references[start + last_tail]
-    low = max(low, (max(first.floor, last.floor) << split.guard_bits) - correction)
-    high = min(high, ((min(first.ceiling, last.ceiling) + 1) << split.guard_bits) - 1 - correction)
+    both = Reference {
+      floor: max(first.floor, last.floor),
+      ceiling: min(first.ceiling, last.ceiling),
+    }
+
+    allowed = allowed_entries(both, split.guard_bits, correction)
+    low = max(low, allowed.low)
+    high = min(high, allowed.high)
     if low > high { return none }
   }
 
   Range { low, high }
+}
+
+// Returns the coarse entries that give an output from the floor to the ceiling, once the
+// corrections have added that much and the guard bits are dropped.
+fn allowed_entries(reference: Reference, guard_bits: GuardBits, correction: Int) -> Range {
+  Range {
+    low: (reference.floor << guard_bits) - correction,
+    high: ((reference.ceiling + 1) << guard_bits) - 1 - correction,
+  }
 }
 
 // Sets `sums` to what the corrections add to the coarse entry, for each value of the groups' bits.
