@@ -5,15 +5,14 @@
 // exact, so it accepts smaller splits than a bound on the error would.
 //
 // An input's tail is the value of its ignored bits, which are the ones below the split's groups.
+//
+// shortcuts.stet is part of this module too. It rules splits out without filling them in.
 import parallel
 import ./design { BitCount, Design, Group, GuardBits, Split, Table, WordBits }
 import ./shape { Shape }
 import ./target { Reference, Target, has_no_gaps, is_within_one_unit, max_input_bits }
 
-part clashes, proofs/fit
-
-// `may_fit` looks at up to 2^this runs of inputs, unless one cell has more.
-const sampled_run_bits = 12
+part shortcuts, proofs/fit
 
 // The function at every input, worked out once for all the splits.
 pub type Samples {
@@ -160,128 +159,6 @@ pub fn Samples.fit(self, split: Split) -> Design? {
   design
 }
 
-// Returns false if neither this split nor any that adds groups to it can fit. Further groups would
-// add the same amount to all of a cell's inputs that have the same tail, so one coarse entry has to
-// suit them all. This only tries those of the latest clashes, and a sample of the other cells and
-// tails.
-pub fn Samples.may_fit(self, split: Split, clashes: Clashes) -> Bool {
-  proved require split.is_valid()
-  claim every rival: Design {
-    if @is_rival(rival) and rival.split.starts_with(split) { result }
-  }
-
-  // The splits that get through multiply with each group, so a longer one is worth a longer look.
-  // But where the cells are large, more than one would take longer than trying those splits.
-  affordable_bits = max(sampled_run_bits - (split.cell_bits() - split.ignored_bits()), 0)
-  cell_count = 1 << min(min(2 * split.groups.size, affordable_bits), split.coarse_bits)
-  var sums = List<Int>()
-  last_tail = (1 << split.ignored_bits()) - 1
-  known = clashes.by_coarse_bits[split.coarse_bits].filter(clash => clash.is_in_one_cell())
-  for clash in known.first_items(min(cell_count, clashes_sampled)) {
-    its_tails = [clash.first.position & last_tail, clash.second.position & last_tail]
-    if not @may_fit_cell(split, clash.first.cell, its_tails, edit sums) { return false }
-  }
-
-  tails = sample_tails(split)
-  for step in 0..cell_count {
-    if not @may_fit_cell(split, @shape.cell_at(split.coarse_bits, step), tails, edit sums) {
-      return false
-    }
-  }
-
-  true
-}
-
-fn Samples.may_fit_cell(self, split: Split, cell: Int, tails: [Int], edit sums: List<Int>) -> Bool {
-  proved require split.is_valid()
-  require 0 <= cell < 1 << split.coarse_bits
-  require every tail in tails { 0 <= tail < 1 << split.ignored_bits() }
-  claim every rival: Design {
-    if @is_rival(rival) and rival.split.starts_with(split) { result }
-  }
-
-  @add_up_corrections(split, cell, edit sums)
-  for tail in tails {
-    prove every rival: Design {
-      if @is_rival(rival) and rival.split.starts_with(split) {
-        @suits(split, cell, tail, tail, @base_after(rival, split.groups.size, cell, tail))
-      }
-    } by {
-      base_suits_tail(self, rival, split, cell, tail)
-    }
-
-    if @coarse_range(split, cell, sums, tail, tail) is none { return false }
-  }
-
-  true
-}
-
-// Returns a few evenly spaced tails, from the first to the last. More would cost more time than
-// they save.
-fn sample_tails(split: Split) -> List<Int> {
-  claim every tail in result { 0 <= tail < 1 << split.ignored_bits() }
-
-  last = (1 << split.ignored_bits()) - 1
-  var tails = List.filled_by(8, k => last * k / 7)
-  tails.dedup()
-  tails
-}
-
-// Returns a size that the coarse table can't be under, whatever the split's groups are.
-pub fn Samples.least_coarse_size(self, split: Split) -> Int {
-  claim every rival: Design {
-    if @is_rival(rival) and rival.split.starts_with(split) { result <= rival.size_with(0) }
-  }
-
-  a = @doubled_range(split, 0)
-  b = @doubled_range(split, (1 << split.coarse_bits) - 1)
-  span = max(a.low - b.high, b.low - a.high) / 2
-
-  @width_for(max(span, 0)) << split.coarse_bits
-}
-
-// A cell's first and last inputs have mirrored corrections, which add up to the same in every cell.
-// So the outputs at those two bound twice the cell's entry, plus that constant.
-fn Samples.doubled_range(self, split: Split, cell: Int) -> Range {
-  proved require 0 <= cell < 1 << split.coarse_bits
-  claim every rival: Design {
-    if @is_rival(rival) and rival.split.starts_with(split) {
-      result.low <= @doubled_base(rival, cell) <= result.high
-    }
-  } by {
-    sum_is_allowed(self, rival, cell, 0)
-    sum_is_allowed(self, rival, cell, (1 << split.bits_below(0)) - 1)
-    ends_mirror(self, rival.split, rival.split.groups.size, cell)
-  }
-
-  first = @references[cell << split.cell_bits()]
-  last = @references[((cell + 1) << split.cell_bits()) - 1]
-  Range {
-    low: (first.floor + last.floor) << split.guard_bits,
-    high: ((first.ceiling + last.ceiling + 2) << split.guard_bits) - 2,
-  }
-}
-
-// Returns a size that the group's table can't be under, from the last entry of its steepest row.
-pub fn Samples.least_correction_size(self, group: Group, guard_bits: GuardBits) -> Int {
-  claim every values: Table {
-    if @is_table_for(group, guard_bits, values) { result <= values.entries.size * values.width }
-  }
-
-  row = @shape.steepest_row(group)
-  column = group.row_length() - 1
-  entry = correction_entry(@shape.slope(group, guard_bits, row), column)
-  prove entry == @slope_entry(group, guard_bits, row, column)
-  proof entry_is_at(row, column, group.row_bits, group.bits - 1)
-  prove every values: Table {
-    if @is_table_for(group, guard_bits, values) {
-      entry == values.entries[(row << (group.bits - 1)) + column]
-    }
-  }
-
-  @width_for(entry) * group.entry_count()
-}
-
 fn Samples.width_for(self, largest_entry: Int) -> Int {
   claim every width: Int {
     if width >= 1 and width % @word_bits == 0 and largest_entry < 1 << width { result <= width }
@@ -317,7 +194,7 @@ fn correction_entry(slope: F64, column: Int) -> Int {
   (slope * (F64(column) + 0.5)).to_int() else panic("a slope is finite")
 }
 
-// Returns each cell's range.
+// Returns each cell's range, or none if a cell has no entry that suits it.
 fn Samples.coarse_ranges(self, split: Split) -> List<Range>? {
   proved require split.is_valid() and split.input_bits == @target.input_bits
   claim if result is some(ranges) { ranges.size == 1 << split.coarse_bits }

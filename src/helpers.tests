@@ -1,6 +1,6 @@
-// The targets and designs that several modules' tests share.
+// The targets, splits and designs that several modules' tests share.
 import ./curve { Curve }
-import ./design { Design, Group, GuardBits, Split, Table }
+import ./design { Design, Group, GuardBits, Split, Table, max_guard_bits }
 import ./target { Formula, InputBits, OutputBits, Target }
 
 pub fn formula_target(formula: Formula, input_bits: InputBits, output_bits: OutputBits) -> Target {
@@ -31,6 +31,50 @@ pub fn curve_with_corner(corner: u8, slopes: (Size, Size), is_falling: Bool) -> 
     rise = run * if run < 0 { slopes.0 } else { slopes.1 }
     "{if is_falling { -rise } else { rise }}e-2"
   }))
+}
+
+// Curves of 32 values, with bends in the middle, corners, jumps and flat stretches.
+pub fn awkward_curves() -> List<Target> {
+  [
+    curve_of(i => (F64(i - 13) / 4.0).atan() * 40.0),
+    curve_of(i => -(F64(i - 16) / 9.0).atan() * 300.0),
+    curve_of(i => max(F64(i) * 0.4, F64(i) * 3.1 - 50.0)),
+    curve_of(i => F64(i.clamp(8, 24)) * -2.7),
+    curve_of(i => F64(i) * 1.3 + if i > 20 { 9.0 } else { 0.0 }),
+    curve_of(i => F64(5 * i) + if i == 21 { 1.5 } else { 0.25 }),
+    curve_of(i => F64(3 * i / 8)),
+    curve_of(i => if i < 11 { 0.0 } else { 1.0 }),
+    curve_of(_ => -0.5),
+  ]
+}
+
+fn curve_of(value: fn(Int) -> F64) -> Target { curve_target(List.filled_by(32, i => "{value(i)}")) }
+
+// Returns every split of the target's input that has that many groups, in the search's order.
+pub fn every_split(target: Target, group_count: Int) -> List<Split> {
+  var splits = List<Split>()
+  for coarse_bits in 0..=target.input_bits {
+    for guard_bits in 0..=max_guard_bits {
+      splits.push(Split { input_bits: target.input_bits, coarse_bits, guard_bits, groups: [] })
+    }
+  }
+
+  for _ in 0..group_count { splits = splits.flat_map(with_each_next_group) }
+
+  splits
+}
+
+fn with_each_next_group(split: Split) -> List<Split> {
+  free_bits = split.ignored_bits()
+  var splits = List<Split>()
+  for bits in 1..=free_bits {
+    for row_bits in 0..=split.coarse_bits {
+      group = Group { bits, shift: free_bits - bits, row_bits }
+      splits.push(Split { ..split, groups: split.groups + [group] })
+    }
+  }
+
+  splits
 }
 
 // A design for two input bits that has only a coarse table, so each entry is an input's sum.
