@@ -24,16 +24,13 @@ MaxTooLow is Shown {
   }
 }
 
-pub fn check_max(target: Target, max_output: Int?) {
+pub fn check_max(target: Target, max_output: Int) {
   // A maximum is refused just when some input has no right output that keeps to it.
   claim succeeds
-    == if max_output is some(given) {
-      every input in 0..1 << target.input_bits { can_keep_to(target, input, given) }
-    }
+    == every input in 0..1 << target.input_bits { can_keep_to(target, input, max_output) }
 
-  highest = max_output else return
   lowest = target.lowest_max()
-  if highest < lowest { fail MaxTooLow { lowest } }
+  if max_output < lowest { fail MaxTooLow { lowest } }
 }
 
 // Checks the recipe that a listing describes, from its text alone, and returns the outputs.
@@ -83,7 +80,7 @@ pub fn checked_outputs(target: Target, recipe: Recipe, max_output: Int? = none) 
     output = recipe.capped(uncapped)
     if output != uncapped { check_accuracy(target, input, output) }
     if target.limit() is some(limit) and output >= limit { fail WrongOutput { input, output } }
-    if max_output is some(highest) and output > highest { fail WrongOutput { input, output } }
+    if output > (max_output else Int.max_value()) { fail WrongOutput { input, output } }
     if not fits(recipe, sum, recipe.sum_bits) or not fits(recipe, output, recipe.y_bits) {
       fail TooNarrow { input }
     }

@@ -33,12 +33,18 @@ type MaxOutput = Int where -(1 << 40) < it < 1 << 40, "has to be less than 2^40 
 data Options {
   // recip, sqrt, rsqrt, cbrt, log2 on [1, 2); exp2, sin on [0, 1); or curve
   function: FunctionName,
-  input_bits: InputBits,   // the bits after the point in x, up to 20
-  output_bits: Int,        // the bits after the point in the result, up to 32; a curve may have 0
-  tables: TableCount = 4,  // the most tables to use, counting the coarse one
-  word: WordBits = 1,      // round each entry's width up to a multiple of this, such as 8
-  max: MaxOutput? = none,  // the highest output, in units; at least the top value, rounded down
-  outputs: Bool,           // print each input and its checked output, in place of the tables
+  // the bits after the point in x, up to 20
+  input_bits: InputBits,
+  // the bits after the point in the result, up to 32; a curve may have 0
+  output_bits: Int,
+  // the most tables to use, counting the coarse one
+  tables: TableCount = 4,
+  // round each entry's width up to a multiple of this, such as 8
+  word: WordBits = 1,
+  // the highest output, in units; at least the top value, rounded down
+  max_output: MaxOutput? = none,
+  // print each input and its checked output, in place of the tables
+  outputs: Bool,
 }
   where function is :curve or 1 <= output_bits <= max_output_bits,
     "OUTPUT_BITS: has to be from 1 to 32",
@@ -50,7 +56,7 @@ Options is cli.Cli {
   output_bits as "OUTPUT_BITS",
   tables as "-t --tables N",
   word as "-w --word BITS",
-  max as "--max Y"
+  max_output as "--max Y"
 }
 
 // A line for each input, in order, which has the input and then its output.
@@ -90,7 +96,7 @@ fn report(target: Target, options: Options) -> Text {
   // They're never above --max.
   claim if not options.outputs {
     every input in 0..1 << target.input_bits {
-      is_within_max(options.max, listing.read(result).1.output(input))
+      is_within_max(options.max_output, listing.read(result).1.output(input))
     }
   }
 
@@ -115,7 +121,7 @@ fn report(target: Target, options: Options) -> Text {
     any check.checked_listing(checked, _, _) returned outputs {
       identical(checked, target) and result == output_lines(outputs) and every output in outputs {
         is_below_limit(target, output)
-          and is_within_max(options.max, output)
+          and is_within_max(options.max_output, output)
           and if target.function is :curve(given) { needs_no_more_bits(given, output) }
       }
     }
@@ -134,12 +140,14 @@ fn report(target: Target, options: Options) -> Text {
   }
 
   // Its cap and its widths are the ones that it needs, and no more.
-  claim before listing.text(_, listed) { listed == Recipe(target, listed.design, options.max) }
+  claim before listing.text(_, listed) {
+    listed == Recipe(target, listed.design, options.max_output)
+  }
 
   finalists = search.finalists(target, options.tables, options.word)
   winner = finalists.last() else panic("a single table always fits")
-  text = "{comparison.text(finalists)}\n{listing.text(target, Recipe(target, winner, options.max))}"
-  outputs = check.checked_listing(target, text, options.max) catch e {
+  text = "{comparison.text(finalists)}\n{listing.text(target, Recipe(target, winner, options.max_output))}"
+  outputs = check.checked_listing(target, text, options.max_output) catch e {
     panic("the winner failed its check: {e}")
   }
 
@@ -169,9 +177,7 @@ fn main() -> u8 {
 
   // And only once its --max has been found usable.
   claim before report(target, options) {
-    any check.check_max(checked, highest) returned _ {
-      identical(checked, target) and highest == options.max
-    }
+    if options.max_output is some(max_output) { check.check_max(target, max_output) returned _ }
   }
 
   // The other functions read nothing.
@@ -191,8 +197,10 @@ fn main() -> u8 {
   }
 
   target = Target { function, input_bits: options.input_bits, output_bits: options.output_bits }
-  check.check_max(target, options.max) catch e {
-    return cli.report(cli.invalid("smalltables", "--max: {e}"))
+  if options.max_output is some(max_output) {
+    check.check_max(target, max_output) catch e {
+      return cli.report(cli.invalid("smalltables", "--max: {e}"))
+    }
   }
 
   io.with_stdout(add => add(report(target, options))) catch e {

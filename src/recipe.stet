@@ -78,9 +78,8 @@ fn cap_for(target: Target, max_output: Int?, highest_y: Int) -> Int? {
       and is_too_high(target, max_output, cap + 1)
   }
 
-  var top = highest_y
+  var top = min(highest_y, max_output else Int.max_value())
   if target.limit() is some(limit) { top = min(top, limit - 1) }
-  if max_output is some(highest) { top = min(top, highest) }
   if top < highest_y { top } else { none }
 }
 

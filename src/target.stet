@@ -130,9 +130,7 @@ pub spec fn is_below_limit(target: Target, y: Int) -> Bool {
 }
 
 // Says that y isn't above the highest output that the user can take, if they gave one.
-pub spec fn is_within_max(max_output: Int?, y: Int) -> Bool {
-  if max_output is some(highest) { y <= highest }
-}
+pub spec fn is_within_max(max_output: Int?, y: Int) -> Bool { y <= (max_output else y) }
 
 pub fn Target.reference(self, input: Int) -> Reference {
   require 0 <= input < @input_count()
@@ -166,9 +164,9 @@ pub fn Target.reference(self, input: Int) -> Reference {
   }
 }
 
-// Says that the input has an output that's within one unit, and isn't above `highest`.
-pub spec fn can_keep_to(target: Target, input: Int, highest: Int) -> Bool {
-  any y: Int { y <= highest and is_within_one_unit(target, input, y) }
+// Says that the input has an output that's within one unit, and isn't above `max_output`.
+pub spec fn can_keep_to(target: Target, input: Int, max_output: Int) -> Bool {
+  any y: Int { y <= max_output and is_within_one_unit(target, input, y) }
 }
 
 // Returns the lowest maximum that leaves each input an output within one unit. That's the highest
