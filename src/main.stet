@@ -59,73 +59,44 @@ Options is cli.Cli {
   max_output as "--max Y"
 }
 
-// A line for each input, in order, which has the input and then its output.
-spec fn output_lines(outputs: [Int]) -> [u8] {
-  last = outputs.last() else return []
-  input = outputs.size - 1
-  output_lines(outputs[..input]) + signed_decimal(input) + " " + signed_decimal(last) + "\n"
-}
+// What a run has to show: the listing, with the comparison above it, and the output at each input.
+// It prints the outputs if it has --outputs, and otherwise the listing.
+data Report { text: Text, outputs: List<Int> }
 
-fn outputs_text(outputs: [Int]) -> Text {
-  claim result == output_lines(outputs)
+// Finds the smallest design, and checks it. These claims hold with --outputs and without.
+fn report(target: Target, options: Options) -> Report {
+  // The tables, cap and widths, as they're read back from the very text that's printed.
+  spec recipe = listing.read(result.text).1
 
-  var out = ""
-  for input, output in outputs { out.add("{input} {output}\n") }
-  out
-}
-
-// Returns all that the command prints.
-fn report(target: Target, options: Options) -> Text {
-  // The tables, as they're read from the very text that's printed, are right on every input.
-  claim if not options.outputs {
-    every input in 0..1 << target.input_bits {
-      is_within_one_unit(target, input, listing.read(result).1.output(input))
-    }
+  // The outputs are the ones that the listing gives, and they've been through the check.
+  claim result.outputs.size == 1 << target.input_bits
+  claim every input, y in result.outputs { y == recipe.output(input) }
+  claim any check.checked_listing(checked, _, _) returned outputs {
+    identical(checked, target) and outputs == result.outputs
   }
 
-  // They're right before the cap too, so it hides no fault.
-  claim if not options.outputs { listing.read(result).1.design.is_right_for(target) }
+  // Each is less than one unit from the true value.
+  claim every input, y in result.outputs { is_within_one_unit(target, input, y) }
 
-  // They never reach the function's limit.
-  claim if not options.outputs {
-    every input in 0..1 << target.input_bits {
-      is_below_limit(target, listing.read(result).1.output(input))
-    }
-  }
+  // The same goes before the cap, so that hides no fault.
+  claim recipe.design.is_right_for(target)
 
-  // They're never above --max.
-  claim if not options.outputs {
-    every input in 0..1 << target.input_bits {
-      is_within_max(options.max_output, listing.read(result).1.output(input))
-    }
-  }
+  // None reaches the function's limit.
+  claim every y in result.outputs { is_below_limit(target, y) }
+
+  // None is above --max.
+  claim every y in result.outputs { is_within_max(options.max_output, y) }
 
   // A curve's outputs need no more bits than its values, and have a sign only if those do.
-  claim if not options.outputs and target.function is :curve(given) {
-    every input in 0..1 << target.input_bits {
-      needs_no_more_bits(given, listing.read(result).1.output(input))
-    }
+  claim if target.function is :curve(values) {
+    every y in result.outputs { needs_no_more_bits(values, y) }
   }
 
   // The printed widths hold every finished sum, and every output.
-  claim if not options.outputs {
-    every input in 0..1 << target.input_bits { listing.read(result).1.is_wide_enough(input) }
-  }
+  claim every input in 0..1 << target.input_bits { recipe.is_wide_enough(input) }
 
-  // Each of those tables has the right number of entries, and they fit in its printed width.
-  claim if not options.outputs { listing.read(result).1.design.has_true_sizes() }
-
-  // With --outputs, the lines have the outputs that passed the check, which are below the limit
-  // and not above --max.
-  claim if options.outputs {
-    any check.checked_listing(checked, _, _) returned outputs {
-      identical(checked, target) and result == output_lines(outputs) and every output in outputs {
-        is_below_limit(target, output)
-          and is_within_max(options.max_output, output)
-          and if target.function is :curve(given) { needs_no_more_bits(given, output) }
-      }
-    }
-  }
+  // Each table has the right number of entries, and they fit in its printed width.
+  claim recipe.design.has_true_sizes()
 
   // No design that could have been chosen, and is right on every input with no cap, is smaller than
   // the one that's listed.
@@ -146,12 +117,32 @@ fn report(target: Target, options: Options) -> Text {
 
   finalists = search.finalists(target, options.tables, options.word)
   winner = finalists.last() else panic("a single table always fits")
-  text = "{comparison.text(finalists)}\n{listing.text(target, Recipe(target, winner, options.max_output))}"
+  chosen = Recipe(target, winner, options.max_output)
+  text = "{comparison.text(finalists)}\n{listing.text(target, chosen)}"
   outputs = check.checked_listing(target, text, options.max_output) catch e {
     panic("the winner failed its check: {e}")
   }
 
-  if options.outputs { outputs_text(outputs) } else { text }
+  Report { text, outputs }
+}
+
+fn Report.printed(take self, options: Options) -> Text {
+  if options.outputs { outputs_text(@outputs) } else { take @text }
+}
+
+// A line for each input, in order, which has the input and then its output.
+spec fn output_lines(outputs: [Int]) -> [u8] {
+  last = outputs.last() else return []
+  input = outputs.size - 1
+  output_lines(outputs[..input]) + signed_decimal(input) + " " + signed_decimal(last) + "\n"
+}
+
+fn outputs_text(outputs: [Int]) -> Text {
+  claim result == output_lines(outputs)
+
+  var out = ""
+  for input, output in outputs { out.add("{input} {output}\n") }
+  out
 }
 
 // Reads as far as the first line at fault. The reader skips one byte-order mark, and `each_line`
@@ -184,9 +175,12 @@ fn main() -> u8 {
   claim before read_curve(options) { options.function is :curve }
   claim never uses Stdin except [read_curve]
 
-  // Apart from --help, a run that ends well has printed that report, and nothing else.
+  // Apart from --help, a run that ends well has printed that report's outputs if it has
+  // --outputs, or else its listing, and nothing more.
   claim if result == 0 and cli.read<Options> never failed {
-    any report(_, _) returned text { io.printed() == text.bytes }
+    any report(_, options) returned made {
+      io.printed() == if options.outputs { output_lines(made.outputs) } else { made.text.bytes }
+    }
   }
 
   options = cli.read<Options>("smalltables") catch e { return cli.report(e) }
@@ -203,7 +197,7 @@ fn main() -> u8 {
     }
   }
 
-  io.with_stdout(add => add(report(target, options))) catch e {
+  io.with_stdout(add => add(report(target, options).printed(options))) catch e {
     return io.report(1, "smalltables: the output is incomplete: {e}")
   }
 

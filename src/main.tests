@@ -19,7 +19,7 @@ pub fn printed_outputs(
 ) -> Text {
   function = FunctionName.from_name(formula.name) else panic("the command takes each formula")
   options = Options { function, input_bits, output_bits, tables, word, outputs: true }
-  report(formula_target(formula, input_bits, output_bits), options)
+  report(formula_target(formula, input_bits, output_bits), options).printed(options)
 }
 
 // Puts each of the words on a line of its own, as a curve's values have to be.
